@@ -23,3 +23,15 @@ fn can_strike_down(cargo: [Letter], word: [Letter]) -> Bool {
   (cargo[0] == word[0] and can_strike_down(cargo[1..], word[1..]))
     or can_strike_down(cargo[1..], word)
 }
+
+// Tries every load of a, b and c, the shortest first.
+pub fn shortest_size(items: [Item]) -> Int {
+  var size = 0
+  while not can_finish([], size, items) { size += 1 }
+  size
+}
+
+fn can_finish(cargo: [Letter], letters_left: Int, items: [Item]) -> Bool {
+  if letters_left == 0 { return items.all(item => holds(cargo, item)) }
+  "abc".bytes.any(letter => can_finish(cargo + [Letter(letter)], letters_left - 1, items))
+}
