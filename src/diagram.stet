@@ -39,7 +39,8 @@ pub fn draw(edit frame: Frame, move: Move, cargo: [Letter], target: Size, cursor
 
   slots = max(target, cargo.size)
   in_sight = min(slots, (frame.columns - first_slot_column - cab_width) / 2)
-  first = ((cursor else 0) - in_sight / 2).clamp(0, slots - in_sight)
+  worth_showing = min(slots, cargo.size + 1)  // Empty slots never push cargo out of sight.
+  first = ((cursor else 0) - in_sight / 2).clamp(0, max(worth_showing - in_sight, 0))
   bed = Bed { row: frame.rows / 2, first, end: first + in_sight }
   threads = threads_of(move, cargo, bed.row, spacing: if frame.rows >= roomy_rows { 2 } else { 1 })
 
