@@ -7,8 +7,17 @@ import ./trip { Trip }
 // Each move keeps what was typed for it, so that the player can leave and come back.
 pub data Puzzle { move: Move, trip: Trip, line: Line }
 
-pub type App { pub readonly puzzles: List<Puzzle>, pub readonly current: Size = 0 }
-  where current < puzzles.size
+pub type Screen =
+  | packing
+  | refused  // Still packing, just after trying to send a van that lacks something.
+  | receipt
+  | answer  // Shows a shortest load.
+
+pub type App {
+  pub readonly puzzles: List<Puzzle>,
+  pub readonly current: Size = 0,
+  pub readonly screen: Screen = :packing,
+} where current < puzzles.size
 
 pub fn App.new() -> App {
   App {
@@ -18,4 +27,24 @@ pub fn App.new() -> App {
 
 pub fn App.puzzle(self) -> read Puzzle { @puzzles[@current] }
 
-pub fn App.edit_cargo(edit self, change: Edit) { @puzzles[@current].line.apply(change) }
+pub fn App.edit_cargo(edit self, change: Edit) {
+  @puzzles[@current].line.apply(change)
+  @screen = :packing
+}
+
+pub fn App.send_van(edit self) {
+  edit puzzle = @puzzles[@current]
+  has_left = puzzle.trip.send(puzzle.line.letters)
+  @screen = if has_left { :receipt } else { :refused }
+}
+
+pub fn App.show_answer(edit self) {
+  if @screen is :receipt { @screen = :answer }
+}
+
+pub fn App.resume_packing(edit self) { @screen = :packing }
+
+pub fn App.next_move(edit self) {
+  @current = (@current + 1) % @puzzles.size
+  @screen = :packing
+}

@@ -10,6 +10,7 @@
 import extra/tui { Color, Frame, Style }
 import ./moves { Move }
 import ./packing { Item, Letter, spelled }
+import ./styles { muted }
 
 pub const min_columns = 46
 pub const min_rows = 9
@@ -21,7 +22,6 @@ const cab_width = 9
 
 const warm: [Color; 3] = [:numbered(208), :numbered(205), :numbered(178)]
 const cool: [Color; 3] = [:numbered(39), :numbered(41), :numbered(141)]
-const muted = Style { dim: true }
 
 // An item, its row on the screen, and the places in the cargo that it uses.
 data Thread { item: Item, color: Color, row: Int, places: List<Size> }

@@ -1,22 +1,24 @@
 // What the screen shows, and what each key does.
 import extra/term_ui as ui
-import extra/tui { Event, Run, Style }
+import extra/tui { Event, Run }
 import ./app { App, Puzzle }
 import ./diagram
 import ./line { Edit }
-import ./packing { Letter }
-
-const bold = Style { bold: true }
-const muted = Style { dim: true }
-const good = Style { color: :green, bold: true }
-const bad = Style { color: :red, bold: true }
+import ./packing { Letter, spelled }
+import ./receipt
+import ./styles { bad, bold, good, muted }
 
 // This runs again after every key, so change the state only inside a handler, such as
 // `if ui.is_pressed(…)`.
 pub fn show(edit app: App) {
   ui.column(padding: (1, 0), () => {
     header("{app.current + 1}/{app.puzzles.size}  {app.puzzle().move.title}")
-    packing_screen(edit app)
+    match app.screen {
+      :packing | :refused => packing_screen(edit app)
+      :receipt => receipt_screen(edit app)
+      :answer => answer_screen(edit app)
+    }
+
     ui.key_help()
   })
 }
@@ -33,7 +35,7 @@ fn header(title: Str) {
 fn packing_screen(edit app: App) {
   ui.text(app.puzzle().move.story)
   van(app.puzzle(), app.puzzle().line.letters, app.puzzle().line.cursor)
-  status(app.puzzle())
+  if app.screen is :refused { refusal(app.puzzle()) } else { status(app.puzzle()) }
 
   ui.on_event(event => {
     changes = edits_for(event)
@@ -41,6 +43,7 @@ fn packing_screen(edit app: App) {
     not changes.is_empty()
   })
 
+  if ui.is_pressed(:enter, help: "send the van") { app.send_van() }
   if ui.is_pressed(:char('u'), mods: :ctrl, help: "clear") { app.edit_cargo(:clear) }
   if ui.is_pressed(:escape, help: "quit") { ui.quit() }
 }
@@ -61,6 +64,25 @@ fn edits_for(event: Event) -> List<Edit> {
 
 fn insertions(text: Str) -> List<Edit> {
   text.bytes.filter_map(byte => Letter.of(byte.lower_ascii())).map(letter => Edit.insert(letter))
+}
+
+fn receipt_screen(edit app: App) {
+  receipt.show(app.puzzle().trip, app.puzzle().line.letters)
+  van(app.puzzle(), app.puzzle().line.letters, cursor: none)
+  keys_after_sending(edit app)
+  if ui.is_pressed(:char('?'), help: "show a shortest load") { app.show_answer() }
+}
+
+fn answer_screen(edit app: App) {
+  ui.label("A shortest load  {spelled(app.puzzle().trip.shortest)}", style: good)
+  ui.label("Your load        {spelled(app.puzzle().line.letters)}")
+  van(app.puzzle(), app.puzzle().trip.shortest, cursor: none)
+  keys_after_sending(edit app)
+}
+
+fn keys_after_sending(edit app: App) {
+  if ui.is_pressed(:enter, help: "next move") { app.next_move() }
+  if ui.is_pressed(:escape, help: "repack") { app.resume_packing() }
 }
 
 fn van(puzzle: Puzzle, cargo: [Letter], cursor: Size?) {
@@ -86,4 +108,9 @@ fn status(puzzle: Puzzle) {
     ],
     wraps: false,
   )
+}
+
+fn refusal(puzzle: Puzzle) {
+  missing = puzzle.trip.left_behind(puzzle.line.letters).map(item => spelled(item.word))
+  ui.label("Wait! Still on the curb: {missing.join(", ")}", style: bad)
 }
