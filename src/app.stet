@@ -11,7 +11,8 @@ pub type Screen =
   | packing
   | refused  // Still packing, just after trying to send a van that lacks something.
   | receipt
-  | answer  // Shows a shortest load.
+  | answer    // Shows a shortest load.
+  | overview  // Lists the moves, with the current one selected.
 
 pub type App {
   pub readonly puzzles: List<Puzzle>,
@@ -44,7 +45,16 @@ pub fn App.show_answer(edit self) {
 
 pub fn App.resume_packing(edit self) { @screen = :packing }
 
+pub fn App.show_overview(edit self) { @screen = :overview }
+
+pub fn App.select(edit self, number: Size) {
+  require number < @puzzles.size
+
+  @current = number
+}
+
 pub fn App.next_move(edit self) {
-  @current = (@current + 1) % @puzzles.size
+  if @current + 1 == @puzzles.size { return @show_overview() }
+  @current += 1
   @screen = :packing
 }

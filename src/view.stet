@@ -4,6 +4,7 @@ import extra/tui { Event, Run }
 import ./app { App, Puzzle }
 import ./diagram
 import ./line { Edit }
+import ./overview
 import ./packing { Letter, spelled }
 import ./receipt
 import ./styles { bad, bold, good, muted }
@@ -12,18 +13,26 @@ import ./styles { bad, bold, good, muted }
 // `if ui.is_pressed(…)`.
 pub fn show(edit app: App) {
   ui.column(padding: (1, 0), () => {
-    header("{app.current + 1}/{app.puzzles.size}  {app.puzzle().move.title}")
+    header(app)
     match app.screen {
       :packing | :refused => packing_screen(edit app)
       :receipt => receipt_screen(edit app)
       :answer => answer_screen(edit app)
+      :overview => overview.show(edit app)
     }
 
     ui.key_help()
   })
 }
 
-fn header(title: Str) {
+fn header(app: App) {
+  position = "{app.current + 1}/{app.puzzles.size}"
+  title = if app.screen is :overview {
+    "All moves"
+  } else {
+    "{position}  {app.puzzle().move.title}"
+  }
+
   ui.row(gap: 2, () => {
     ui.label(title, style: bold)
     ui.label("One Van for Both Households", style: muted, align: :right, width: :fill)
@@ -45,7 +54,7 @@ fn packing_screen(edit app: App) {
 
   if ui.is_pressed(:enter, help: "send the van") { app.send_van() }
   if ui.is_pressed(:char('u'), mods: :ctrl, help: "clear") { app.edit_cargo(:clear) }
-  if ui.is_pressed(:escape, help: "quit") { ui.quit() }
+  if ui.is_pressed(:escape, help: "all moves, or quit") { app.show_overview() }
 }
 
 fn edits_for(event: Event) -> List<Edit> {
@@ -105,6 +114,10 @@ fn status(puzzle: Puzzle) {
       Run { text: "Packed {packed} of {count}", style: if packed == count { good } else { bold } },
       Run { text: "   Letters {size}", style: if size > target { bad } else { bold } },
       Run { text: "   Target {target}", style: bold },
+      Run {
+        text: if puzzle.trip.best is some(best) { "   Your best {best.size}" } else { "" },
+        style: muted,
+      },
     ],
     wraps: false,
   )

@@ -1,16 +1,24 @@
 // A Session runs the view with no terminal.
+import ./plain
 
 const left = "\x1b[D"
 const home = "\x1b[H"
+const down = "\x1b[B"
 const delete = "\x1b[3~"
 const escape = "\x1b"
 
+// A constant, so that the moves are solved once and not for each test.
+const new_app = App.new()
+
+fn render(edit session: ui.Session, edit app: App) -> Text {
+  session.render((edit provider) => with ui.View = edit provider { show(edit app) }).text()
+}
+
 // Returns the text on the screen after these keys are typed.
 fn screen_after(keys: Str, size: (Int, Int) = (80, 24)) -> Text {
-  var app = App.new(), session = ui.Session.new(size)
+  var app = new_app, session = ui.Session.new(size)
   session.send_keys(keys, uses_alt: false)
-  frame = session.render((edit provider) => with ui.View = edit provider { show(edit app) })
-  frame.text()
+  render(edit session, edit app)
 }
 
 test "the game opens on the first move, with its target" {
@@ -67,4 +75,89 @@ test "after the receipt, Enter goes on and Esc goes back to the same cargo" {
   sent = each("stablelamp\r", "stablelamp\rxyz?")
   expect screen_after("{sent}\r").contains("2/12  Two kitchens")
   expect screen_after("{sent}{escape}").contains("Packed 3 of 3   Letters 10")
+}
+
+test "any move can be chosen, and each keeps its cargo" {
+  expect screen_after("{escape}{down.repeat(4)}\r").contains("□ vase fragile")
+  expect screen_after("lamp{escape}{down}\rk{escape}{home}\r").contains("│   l a m p · ")
+  expect screen_after("lamp\r{escape}{escape}q").contains("│   l a m p q · ")
+}
+
+test "a fragile item with a gap stays on the curb" {
+  expect screen_after("{escape}{down.repeat(4)}\rchervastete\r").contains("curb: vase\n")
+}
+
+test "the overview shows each best result, even after a worse one" {
+  keys = "stablamep\r{escape}x\r\rkettleladleplatter\r{escape}"
+  expect screen_after(keys).contains("Target 11   Your best 18")
+  screen = screen_after("{keys}{escape}")
+  expect screen.contains(" 1  The first trip           9     9 ★")
+  expect screen.contains(" 2  Two kitchens            11    18 +7")
+  expect screen.contains("2 of 12 moves made, 1 of them perfect.")
+}
+
+test "the last move leads to the total" {
+  keys = new_app.puzzles.map(puzzle => "{spelled(puzzle.trip.shortest)}\r\r").join("")
+  expect screen_after(keys).contains("home, for 167 letters. Nobody could have paid less.")
+  expect screen_after("xx{keys}").contains("home, for 169 letters. It can be done in 167.")
+}
+
+test "every move's van fits whole in 80 by 24" {
+  var app = new_app, session = ui.Session.new((80, 24))
+  for puzzle in copy app.puzzles {
+    for keys in [spelled(puzzle.trip.shortest), copy "\r", copy "?"] {
+      session.send_keys(keys)
+      screen = render(edit session, edit app)
+      expect screen.count("✓") == puzzle.trip.items.size
+      expect not ["‹", "›", "…"].any(mark => screen.contains(mark))
+    }
+
+    session.send_keys("\r")
+  }
+}
+
+type Press =
+  | word(u8)
+  | letter(Letter)
+  | backspace
+  | cursor_left
+  | enter
+  | back
+  | reveal_load
+  | lower
+
+type Columns = Int where 0 <= it <= 120
+type Rows = Int where 0 <= it <= 40
+
+test "whatever is pressed, a best load holds everything and never gets worse" (
+  presses: List<Press>,
+  columns: Columns,
+  rows: Rows,
+) {
+  var app = new_app, session = ui.Session.new((columns, rows))
+  for press in presses {
+    items = app.puzzle().trip.items
+    session.send_keys(match press {
+      :word(choice) => spelled(items[choice % items.size].word)
+      :letter(letter) => spelled([letter])
+      :backspace => "\x7f"
+      :cursor_left => left
+      :enter => "\r"
+      :back => escape
+      :reveal_load => "?"
+      :lower => down
+    })
+
+    earlier = app.puzzles.map(puzzle => puzzle.trip.best?.size)
+    _ = render(edit session, edit app)
+    for number, puzzle in app.puzzles {
+      if earlier[number] is some(size) {
+        expect puzzle.trip.best is some(best) and best.size <= size
+      }
+
+      if puzzle.trip.best is some(best) {
+        expect puzzle.trip.items.all(item => plain.holds(best, item))
+      }
+    }
+  }
 }

@@ -31,7 +31,13 @@ fn main() {
   wait_for(terminal, edit screen, "Target 9")
   terminal.add("stablamep".bytes)
   wait_for(terminal, edit screen, "Packed 3 of 3")
-  terminal.add("\x1b".bytes)
+  terminal.add("\r".bytes)
+  wait_for(terminal, edit screen, "A perfect load!")
+
+  // The cargo has no limit, so try a paste that's far longer than anyone would type.
+  terminal.add("\r\x1b[200~{"kettleladleplatter".repeat(5000)}\x1b[201~\r".bytes)
+  wait_for(terminal, edit screen, "89989 letters too many")
+  terminal.add("\r\x1bq".bytes)
 
   // Read to the end, since it can't end while the terminal's buffer is full.
   while tasks.limit_waits(10s, () => terminal.next()) is not none {}
