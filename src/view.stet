@@ -42,7 +42,7 @@ fn header(app: App) {
 }
 
 fn packing_screen(edit app: App) {
-  ui.text(app.puzzle().move.story)
+  caption(() => ui.text(app.puzzle().move.story))
   van(app.puzzle(), app.puzzle().line.letters, app.puzzle().line.cursor)
   if app.screen is :refused { refusal(app.puzzle()) } else { status(app.puzzle()) }
 
@@ -54,7 +54,7 @@ fn packing_screen(edit app: App) {
 
   if ui.is_pressed(:enter, help: "send the van") { app.send_van() }
   if ui.is_pressed(:char('u'), mods: :ctrl, help: "clear") { app.edit_cargo(:clear) }
-  if ui.is_pressed(:escape, help: "all moves, or quit") { app.show_overview() }
+  if ui.is_pressed(:escape, help: "menu") { app.show_overview() }
 }
 
 fn edits_for(event: Event) -> List<Edit> {
@@ -76,16 +76,21 @@ fn insertions(text: Str) -> List<Edit> {
 }
 
 fn receipt_screen(edit app: App) {
-  receipt.show(app.puzzle().trip, app.puzzle().line.letters)
+  caption(() => receipt.show(app.puzzle().trip, app.puzzle().line.letters))
   van(app.puzzle(), app.puzzle().line.letters, cursor: none)
+  status(app.puzzle())
   keys_after_sending(edit app)
   if ui.is_pressed(:char('?'), help: "show a shortest load") { app.show_answer() }
 }
 
 fn answer_screen(edit app: App) {
-  ui.label("A shortest load  {spelled(app.puzzle().trip.shortest)}", style: good)
-  ui.label("Your load        {spelled(app.puzzle().line.letters)}")
+  caption(() => {
+    ui.label("A shortest load  {spelled(app.puzzle().trip.shortest)}", style: good)
+    ui.label("Your load        {spelled(app.puzzle().line.letters)}")
+  })
+
   van(app.puzzle(), app.puzzle().trip.shortest, cursor: none)
+  ui.label("Other loads may be just as short.", style: muted)
   keys_after_sending(edit app)
 }
 
@@ -93,6 +98,9 @@ fn keys_after_sending(edit app: App) {
   if ui.is_pressed(:enter, help: "next move") { app.next_move() }
   if ui.is_pressed(:escape, help: "repack") { app.resume_packing() }
 }
+
+// Its height is fixed so that the van stays put from one screen to the next.
+fn caption(content: fn()) { ui.column(height: :fixed(4), children: content) }
 
 fn van(puzzle: Puzzle, cargo: [Letter], cursor: Size?) {
   ui.canvas((edit frame) => {

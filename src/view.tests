@@ -161,3 +161,8 @@ test "whatever is pressed, a best load holds everything and never gets worse" (
     }
   }
 }
+
+test "the van stays put from packing to the receipt and the answer" {
+  screen = screen_after(each("stablamep", "stablamep\r", "stablamep\r?", "stablamep\r\r"))
+  expect screen.lines().find_where(line => line.contains("▲ Mira")) == 13
+}
