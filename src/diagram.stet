@@ -27,7 +27,7 @@ const cool: [Color; 3] = [:numbered(39), :numbered(41), :numbered(141)]
 data Thread { item: Item, color: Color, row: Int, places: List<Size> }
 
 // The row of the cargo, and the places in it that are in sight.
-data Bed { row: Int, first: Int, end: Int }
+data Bed { row: Int, first: Size, end: Size }
 
 fn Bed.column(self, place: Int) -> Int { first_slot_column + 2 * (place - @first) }
 fn Bed.shows(self, place: Int) -> Bool { @first <= place < @end }
