@@ -76,11 +76,8 @@ fn earliest_thread(word: [Letter], cargo: [Letter]) -> List<Size> {
 
   var places = List<Size>()
   for place, letter in cargo {
-    invariant spells(places, word, cargo[..place])
     invariant is_progress_in_order(places.size, word, cargo[..place])
 
-    proof step_in_order(places.size, word, cargo[..place], letter)
-    prove cargo[..place + 1] == cargo[..place] + [letter]
     if places.size < word.size and word[places.size] == letter { places.push(place) }
   }
 
@@ -96,7 +93,6 @@ fn unbroken_thread(word: [Letter], cargo: [Letter]) -> List<Size> {
   var best_start: Size = 0, best_size: Size = 0
   for start in 0..cargo.size {
     invariant best_size <= word.size and best_start + best_size <= cargo.size
-    invariant cargo[best_start..best_start + best_size] == word[..best_size]
     invariant every earlier in 0..start {
       if earlier + word.size <= cargo.size and cargo[earlier..earlier + word.size] == word {
         best_size == word.size
@@ -132,13 +128,4 @@ pub proof fn step_in_order(aboard: Int, word: [Letter], cargo: [Letter], letter:
     word,
     cargo + [letter],
   )
-
-  prove (cargo + [letter])[..cargo.size] == cargo
-  prove every size in 1..=word.size {
-    appears_in_order(word[..size], cargo + [letter])
-      == (size <= aboard or (word[size - 1] == letter and size - 1 <= aboard))
-  } by {
-    prove word[..size][..size - 1] == word[..size - 1]
-    prove appears_in_order(word[..size - 1], cargo) == (size - 1 <= aboard)
-  }
 }

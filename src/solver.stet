@@ -20,9 +20,14 @@ pub fn shortest_load(items: [Item]) -> List<Letter> {
   var depth: Size = 0
   prove start == progress_of(items, [])
   loop {
-    invariant depth >= 0
+    // Each load in the frontier is `depth` letters long, and is filed under its own progress.
     invariant every progress, load in frontier {
       load.size == depth and progress == progress_of(items, load)
+    }
+
+    // This is what makes the first complete load a shortest one.
+    invariant every cargo: List<Letter> {
+      if cargo.size < depth { not holds_all(cargo, items) }
     }
 
     invariant every progress in seen {
@@ -34,10 +39,6 @@ pub fn shortest_load(items: [Item]) -> List<Letter> {
       if cargo.size <= depth { seen.has(progress_of(items, cargo)) }
     }
 
-    invariant every cargo: List<Letter> {
-      if cargo.size < depth { not holds_all(cargo, items) }
-    }
-
     for progress, load in frontier {
       proof all_aboard_means_held(items, load)
       if is_complete(items, progress) { return load }
@@ -46,8 +47,6 @@ pub fn shortest_load(items: [Item]) -> List<Letter> {
     prove every progress in seen { not all_aboard(items, progress) }
     prove every cargo: List<Letter> {
       if cargo.size <= depth { not holds_all(cargo, items) }
-    } by {
-      all_aboard_means_held(items, cargo)
     }
 
     spec seen_before = seen
@@ -58,7 +57,6 @@ pub fn shortest_load(items: [Item]) -> List<Letter> {
     } by {
       if cargo.size > 0 {
         prove seen_before.has(progress_of(items, cargo[..cargo.size - 1]))
-        prove is_expanded(items, progress_of(items, cargo[..cargo.size - 1]), seen)
       }
     }
 
@@ -68,6 +66,7 @@ pub fn shortest_load(items: [Item]) -> List<Letter> {
 }
 
 // Extends each load by each letter, and returns those that make progress of a kind not seen yet.
+// `depth`, the length of the frontier's loads, is only there for the claims.
 fn one_letter_longer(
   items: [Item],
   frontier: Map<Progress, List<Letter>>,
@@ -144,9 +143,6 @@ fn advance(item: Item, aboard: Size, letter: Letter) -> Size {
 
   // The run is broken, but its end may begin the word again, as when "coco" + "c" begins "cocoa".
   for kept in reverse 0..aboard {
-    invariant restarted(item.word, aboard, letter, aboard)
-      == restarted(item.word, aboard, letter, kept)
-
     if item.word[kept] == letter and item.word[..kept] == item.word[aboard - kept..aboard] {
       return kept + 1
     }

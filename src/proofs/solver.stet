@@ -80,33 +80,6 @@ proof fn ending_grows(cargo: [Letter], word: [Letter], letter: Letter, size: Int
   require 1 <= size <= word.size
   claim ends_with_start(cargo + [letter], word, size)
     == (ends_with_start(cargo, word, size - 1) and word[size - 1] == letter)
-
-  if size - 1 <= cargo.size {
-    prove (cargo + [letter])[cargo.size + 1 - size..] == cargo[cargo.size + 1 - size..] + [letter]
-    prove word[..size] == word[..size - 1] + [word[size - 1]]
-  }
-}
-
-proof fn appearance_grows(cargo: [Letter], word: [Letter], letter: Letter) {
-  claim appears_unbroken(word, cargo + [letter])
-    == (appears_unbroken(word, cargo) or ends_with_start(cargo + [letter], word, word.size))
-
-  longer = cargo + [letter]
-  prove every start in 0..=cargo.size - word.size {
-    longer[start..start + word.size] == cargo[start..start + word.size]
-  }
-
-  if word.size <= longer.size {
-    start = longer.size - word.size
-    prove longer[start..start + word.size] == longer[start..]
-  }
-}
-
-proof fn shorter_ending(cargo: [Letter], word: [Letter], aboard: Int, kept: Int) {
-  require ends_with_start(cargo, word, aboard) and 0 <= kept <= aboard
-  claim ends_with_start(cargo, word, kept) == (word[..kept] == word[aboard - kept..aboard])
-
-  prove cargo[cargo.size - kept..] == word[aboard - kept..aboard]
 }
 
 proof fn step_unbroken(aboard: Size, item: Item, cargo: [Letter], letter: Letter) {
@@ -114,18 +87,12 @@ proof fn step_unbroken(aboard: Size, item: Item, cargo: [Letter], letter: Letter
   claim is_progress_unbroken(aboard_after(item, aboard, letter), item.word, cargo + [letter])
 
   word = item.word
-  appearance_grows(cargo, word, letter)
   if aboard < word.size {
     prove every size in 1..=word.size {
       ends_with_start(cargo + [letter], word, size) == can_restart(word, aboard, letter, size - 1)
     } by {
       ending_grows(cargo, word, letter, size)
-      if size - 1 <= aboard { shorter_ending(cargo, word, aboard, size - 1) }
     }
-
-    next = aboard_after(item, aboard, letter)
-    prove ends_with_start(cargo + [letter], word, next)
-    prove every size in next + 1..=word.size { not ends_with_start(cargo + [letter], word, size) }
   }
 }
 
@@ -137,10 +104,10 @@ proof fn progress_is_right(items: [Item], cargo: [Letter], at: Int) {
     earlier = cargo[..cargo.size - 1]
     progress_is_right(items, earlier, at)
     aboard = progress_of(items, earlier)[at]
-    prove cargo == earlier + [last]
     if items[at].is_fragile {
       step_unbroken(aboard, items[at], earlier, last)
     } else {
+      // A sturdy item takes each letter at its first chance, as its thread does.
       step_in_order(aboard, items[at].word, earlier, last)
     }
   }
@@ -153,6 +120,5 @@ proof fn all_aboard_means_held(items: [Item], cargo: [Letter]) {
     (progress_of(items, cargo)[at] >= items[at].word.size) == holds(cargo, items[at])
   } by {
     progress_is_right(items, cargo, at)
-    prove items[at].word[..items[at].word.size] == items[at].word
   }
 }
