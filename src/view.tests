@@ -7,16 +7,13 @@ const down = "\x1b[B"
 const delete = "\x1b[3~"
 const escape = "\x1b"
 
-// A constant, so that the moves are solved once and not for each test.
-const new_app = App.new()
-
 fn render(edit session: ui.Session, edit app: App) -> Text {
   session.render((edit provider) => with ui.View = edit provider { show(edit app) }).text()
 }
 
 // Returns the text on the screen after these keys are typed.
 fn screen_after(keys: Str, size: (Int, Int) = (80, 24)) -> Text {
-  var app = new_app, session = ui.Session.new(size)
+  var app = App.new(), session = ui.Session.new(size)
   session.send_keys(keys, uses_alt: false)
   render(edit session, edit app)
 }
@@ -97,13 +94,13 @@ test "the overview shows each best result, even after a worse one" {
 }
 
 test "the last move leads to the total" {
-  keys = new_app.puzzles.map(puzzle => "{spelled(puzzle.trip.shortest)}\r\r").join("")
+  keys = App.new().puzzles.map(puzzle => "{spelled(puzzle.trip.shortest)}\r\r").join("")
   expect screen_after(keys).contains("home, for 167 letters. Nobody could have paid less.")
   expect screen_after("xx{keys}").contains("home, for 169 letters. It can be done in 167.")
 }
 
 test "every move's van fits whole in 80 by 24" {
-  var app = new_app, session = ui.Session.new((80, 24))
+  var app = App.new(), session = ui.Session.new((80, 24))
   for puzzle in copy app.puzzles {
     for keys in [spelled(puzzle.trip.shortest), copy "\r", copy "?"] {
       session.send_keys(keys)
@@ -134,7 +131,7 @@ test "whatever is pressed, a best load holds everything and never gets worse" (
   columns: Columns,
   rows: Rows,
 ) {
-  var app = new_app, session = ui.Session.new((columns, rows))
+  var app = App.new(), session = ui.Session.new((columns, rows))
   for press in presses {
     items = app.puzzle().trip.items
     session.send_keys(match press {
