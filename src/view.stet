@@ -80,7 +80,7 @@ fn receipt_screen(edit app: App) {
   van(app.puzzle(), app.puzzle().line.letters, cursor: none)
   status(app.puzzle())
   keys_after_sending(edit app)
-  if ui.is_pressed(:char('?'), help: "show a shortest load") { app.show_answer() }
+  if ui.is_pressed(:char('?'), help: "show answer") { app.show_answer() }
 }
 
 fn answer_screen(edit app: App) {

@@ -163,3 +163,8 @@ test "the van stays put from packing to the receipt and the answer" {
   screen = screen_after(each("stablamep", "stablamep\r", "stablamep\r?", "stablamep\r\r"))
   expect screen.lines().find_where(line => line.contains("▲ Mira")) == 13
 }
+
+test "the van is drawn on every screen of the smallest window" {
+  keys = each("stablamep", "stablamep\r", "stablamep\r?")
+  expect screen_after(keys, (48, 17)).contains("▲ Mira")
+}
