@@ -1,4 +1,5 @@
 // What it means for an item to be packed in a line of cargo.
+part proofs/packing
 
 pub type Letter = u8 where 'a' <= it <= 'z'
 
@@ -21,6 +22,10 @@ pub spec fn spells(places: [Size], word: [Letter], cargo: [Letter]) -> Bool {
   places.size <= word.size
     and every at in 0..places.size { places[at] < cargo.size and cargo[places[at]] == word[at] }
     and every at in 1..places.size { places[at - 1] < places[at] }
+}
+
+pub spec fn is_side_by_side(places: [Size]) -> Bool {
+  every at in 1..places.size { places[at] == places[at - 1] + 1 }
 }
 
 // The word is what's left if some of the cargo's letters, or none, are struck out.
@@ -50,15 +55,47 @@ pub spec fn holds_all(cargo: [Letter], items: [Item]) -> Bool {
   every item in items { holds(cargo, item) }
 }
 
+// On its way to each letter, the thread never passes over that same letter.
+pub spec fn takes_first_chances(places: [Size], word: [Letter], cargo: [Letter]) -> Bool {
+  spells(places, word, cargo) and every at in 0..places.size {
+    every skipped in 0..places[at] {
+      if at == 0 or skipped > places[at - 1] { cargo[skipped] != word[at] }
+    }
+  }
+}
+
+pub spec fn has_run_at(cargo: [Letter], start: Int, run: [Letter]) -> Bool {
+  0 <= start <= cargo.size - run.size and cargo[start..start + run.size] == run
+}
+
+// No unbroken beginning of the word is longer than this one, and none as long comes later.
+pub spec fn takes_last_longest_run(places: [Size], word: [Letter], cargo: [Letter]) -> Bool {
+  spells(places, word, cargo) and is_side_by_side(places) and every start in 0..cargo.size {
+    every size in 1..=word.size {
+      if has_run_at(cargo, start, word[..size]) {
+        size < places.size or (size == places.size and start <= places[0])
+      }
+    }
+  }
+}
+
+// NOTES.md's rule for which letters a thread takes.
+pub spec fn is_thread(places: [Size], item: Item, cargo: [Letter]) -> Bool {
+  if item.is_fragile {
+    takes_last_longest_run(places, item.word, cargo)
+  } else {
+    takes_first_chances(places, item.word, cargo)
+      and is_progress_in_order(places.size, item.word, cargo)
+  }
+}
+
 // Returns the places in the cargo of the item's letters, from its first letter to as far as the
 // word can be read.
 pub fn Item.thread(self, cargo: [Letter]) -> List<Size> {
   claim spells(result, @word, cargo)
-  claim if @is_fragile {
-    every at in 1..result.size { result[at] == result[at - 1] + 1 }
-  }
-
+  claim if @is_fragile { is_side_by_side(result) }
   claim (result.size == @word.size) == holds(cargo, self)
+  claim is_thread(result, self, cargo)
 
   if @is_fragile { unbroken_thread(@word, cargo) } else { earliest_thread(@word, cargo) }
 }
@@ -73,10 +110,17 @@ pub fn Item.is_packed(self, cargo: [Letter]) -> Bool {
 fn earliest_thread(word: [Letter], cargo: [Letter]) -> List<Size> {
   claim spells(result, word, cargo)
   claim (result.size == word.size) == appears_in_order(word, cargo)
+  claim takes_first_chances(result, word, cargo) and is_progress_in_order(result.size, word, cargo)
 
   var places = List<Size>()
   for place, letter in cargo {
     invariant is_progress_in_order(places.size, word, cargo[..place])
+    invariant takes_first_chances(places, word, cargo)
+    invariant every skipped in 0..place {
+      if places.size < word.size and (places.size == 0 or skipped > places[places.size - 1]) {
+        cargo[skipped] != word[places.size]
+      }
+    }
 
     if places.size < word.size and word[places.size] == letter { places.push(place) }
   }
@@ -87,8 +131,9 @@ fn earliest_thread(word: [Letter], cargo: [Letter]) -> List<Size> {
 // Of several equally long runs this takes the last, which is the one that's likely being typed.
 fn unbroken_thread(word: [Letter], cargo: [Letter]) -> List<Size> {
   claim spells(result, word, cargo)
-  claim every at in 1..result.size { result[at] == result[at - 1] + 1 }
+  claim is_side_by_side(result)
   claim (result.size == word.size) == appears_unbroken(word, cargo)
+  claim takes_last_longest_run(result, word, cargo)
 
   var best_start: Size = 0, best_size: Size = 0
   for start in 0..cargo.size {
@@ -96,6 +141,14 @@ fn unbroken_thread(word: [Letter], cargo: [Letter]) -> List<Size> {
     invariant every earlier in 0..start {
       if earlier + word.size <= cargo.size and cargo[earlier..earlier + word.size] == word {
         best_size == word.size
+      }
+    }
+
+    invariant every earlier in 0..start {
+      every size in 1..=word.size {
+        if has_run_at(cargo, earlier, word[..size]) {
+          size < best_size or (size == best_size and earlier <= best_start)
+        }
       }
     }
 
@@ -128,4 +181,22 @@ pub proof fn step_in_order(aboard: Int, word: [Letter], cargo: [Letter], letter:
     word,
     cargo + [letter],
   )
+}
+
+// The player is never told that less of a word is aboard than they can point to for themselves.
+// That isn't worded by `appears_in_order` or `is_thread`, so it also checks those definitions.
+pub proof fn no_reading_goes_further(item: Item, cargo: [Letter], reading: [Size]) {
+  require spells(reading, item.word, cargo)
+  require if item.is_fragile { is_side_by_side(reading) }
+  claim reading.size <= item.thread(cargo).size
+
+  if not item.is_fragile {
+    reading_appears_in_order(reading, item.word, cargo)
+  } else if reading.size > 0 {
+    prove every at in 0..reading.size { reading[at] == reading[0] + at } by {
+      counts_up(reading, at)
+    }
+
+    prove has_run_at(cargo, reading[0], item.word[..reading.size])
+  }
 }

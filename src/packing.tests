@@ -23,6 +23,12 @@ test "a thread goes as far as the word can be read" {
   expect each(sturdy("cup"), fragile("cup")).thread(letters(each("", "up"))).is_empty()
 }
 
+test "of several readings, a sturdy thread takes the first and a fragile one the last" {
+  expect sturdy("cup").thread(letters("ccuupcup")) == [0, 2, 4]
+  expect fragile("cup").thread(letters("cupcupcu")) == [3, 4, 5]
+  expect fragile("aaa").thread(letters("aaaa")) == [1, 2, 3]
+}
+
 type ShortWord = List<FewLetters> where it.size <= 5
 type ShortCargo = List<FewLetters> where it.size <= 12
 
@@ -30,4 +36,5 @@ test "agrees with the plain rules" (word: ShortWord, is_fragile: Bool, typed: Sh
   item = Item { word: plain.widened(word), is_fragile }
   cargo = plain.widened(typed)
   expect item.is_packed(cargo) == plain.holds(cargo, item)
+  expect item.thread(cargo) == plain.thread(cargo, item)
 }

@@ -24,6 +24,31 @@ fn can_strike_down(cargo: [Letter], word: [Letter]) -> Bool {
     or can_strike_down(cargo[1..], word)
 }
 
+// NOTES.md's rule for which letters a thread takes.
+pub fn thread(cargo: [Letter], item: Item) -> List<Size> {
+  if item.is_fragile { return last_longest_run(cargo, item.word) }
+  var places = List<Size>(), from: Size = 0
+  for letter in item.word {
+    skipped = cargo[from..].find(letter) else break
+    places.push(from + skipped)
+    from += skipped + 1
+  }
+
+  places
+}
+
+fn last_longest_run(cargo: [Letter], word: [Letter]) -> List<Size> {
+  for size in reverse 1..=word.size {
+    for start in reverse 0..=cargo.size - size {
+      if cargo[start..start + size] == word[..size] {
+        return List.filled_by(size, at => start + at)
+      }
+    }
+  }
+
+  []
+}
+
 // Tries every load of a, b and c, the shortest first.
 pub fn shortest_size(items: [Item]) -> Int {
   var size = 0
