@@ -5,7 +5,13 @@ import ./moves { Move }
 import ./trip { Trip }
 
 // Each move keeps what was typed for it, so that the player can leave and come back.
-pub data Puzzle { move: Move, trip: Trip, line: Line }
+pub type Puzzle { pub readonly move: Move, pub readonly trip: Trip, pub readonly line: Line }
+  // The ticks and threads are drawn for the move's items, and the van is judged by the trip's.
+  claim @trip.items == @move.mira + @move.theo
+
+fn Puzzle.new(move: Move) -> Puzzle {
+  Puzzle { move, trip: Trip.new(move.items()), line: Line.new() }
+}
 
 pub type Screen =
   | packing
@@ -20,11 +26,7 @@ pub type App {
   pub readonly screen: Screen = :packing,
 } where current < puzzles.size
 
-pub fn App.new() -> App {
-  App {
-    puzzles: moves.all.map(move => Puzzle { move, trip: Trip.new(move.items()), line: Line.new() }),
-  }
-}
+pub fn App.new() -> App { App { puzzles: moves.all.map(move => Puzzle.new(move)) } }
 
 pub fn App.puzzle(self) -> read Puzzle { @puzzles[@current] }
 

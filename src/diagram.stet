@@ -9,7 +9,7 @@
 //     ✓ stable               s─t───a─b─l─e
 import extra/tui { Color, Frame, Style }
 import ./moves { Move }
-import ./packing { Item, Letter, spelled }
+import ./packing { Item, Letter, holds, is_thread, spelled }
 import ./styles { muted }
 
 pub const min_columns = 46
@@ -28,6 +28,8 @@ data Thread { item: Item, color: Color, row: Int, places: List<Size> }
 
 // The row of the cargo, and the places in it that are in sight.
 data Bed { row: Int, first: Size, end: Size }
+
+fn Thread.is_ticked(self) -> Bool { @places.size == @item.word.size }
 
 fn Bed.column(self, place: Int) -> Int { first_slot_column + 2 * (place - @first) }
 fn Bed.shows(self, place: Int) -> Bool { @first <= place < @end }
@@ -59,6 +61,12 @@ pub fn draw(edit frame: Frame, move: Move, cargo: [Letter], target: Size, cursor
 }
 
 fn threads_of(move: Move, cargo: [Letter], bed_row: Int, spacing: Int) -> List<Thread> {
+  // Each item of the move has one thread, which is ticked exactly when the item is packed.
+  claim result.map(thread => thread.item) == move.mira + move.theo
+  claim every thread in result {
+    is_thread(thread.places, thread.item, cargo) and thread.is_ticked() == holds(cargo, thread.item)
+  }
+
   var threads = List<Thread>()
   for at, item in move.mira {
     row = bed_row - 1 - spacing * (move.mira.size - at)
@@ -107,10 +115,8 @@ fn draw_cargo(edit frame: Frame, bed: Bed, cargo: [Letter], threads: [Thread]) {
 fn draw_label(edit frame: Frame, thread: Thread) {
   word = thread.item.word
   aboard = thread.places.size
-  frame.put(0, thread.row, if aboard == word.size { "✓ " } else { "□ " }, Style {
-    color: thread.color,
-  })
-
+  mark = if thread.is_ticked() { "✓ " } else { "□ " }
+  frame.put(0, thread.row, mark, Style { color: thread.color })
   frame.append(spelled(word[..aboard]), Style { color: thread.color, bold: true, underline: true })
   frame.append(spelled(word[aboard..]), Style {})
   if thread.item.is_fragile {

@@ -103,6 +103,11 @@ fn keys_after_sending(edit app: App) {
 fn caption(content: fn()) { ui.column(height: :fixed(4), children: content) }
 
 fn van(puzzle: Puzzle, cargo: [Letter], cursor: Size?) {
+  // What's drawn is what the van is judged by.
+  claim before diagram.draw(_, move, drawn, target, _) {
+    move.mira + move.theo == puzzle.trip.items and drawn == cargo and target == puzzle.trip.target()
+  }
+
   ui.canvas((edit frame) => {
     if frame.columns < diagram.min_columns or frame.rows < diagram.min_rows {
       return frame.put(0, 0, "Make the window larger.", bad)
