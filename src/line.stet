@@ -8,7 +8,24 @@ pub type Edit = insert(Letter) | erase_left | erase_right | clear | left | right
 
 pub fn Line.new() -> Line { Line {} }
 
+// What each edit does to the letters on either side of the cursor.
+pub spec fn is_edited(was: Line, change: Edit, now: Line) -> Bool {
+  (left, right) = (was.letters[..was.cursor], was.letters[was.cursor..])
+  match change {
+    :insert(letter) => now.letters == left + [letter] + right and now.cursor == left.size + 1
+    :erase_left => now.cursor == max(left.size - 1, 0) and now.letters == left[..now.cursor] + right
+    :erase_right => now.cursor == left.size and now.letters == left + right[min(1, right.size)..]
+    :clear => now.letters.size == 0
+    :left => now.letters == was.letters and now.cursor == max(was.cursor - 1, 0)
+    :right => now.letters == was.letters and now.cursor == min(was.cursor + 1, was.letters.size)
+    :home => now.letters == was.letters and now.cursor == 0
+    :end => now.letters == was.letters and now.cursor == was.letters.size
+  }
+}
+
 pub fn Line.apply(edit self, change: Edit) {
+  claim is_edited(old self, change, self)
+
   match change {
     :insert(letter) => {
       @letters.insert(@cursor, letter)
