@@ -1,7 +1,8 @@
 // The state of the whole game, and what the player can do to it. This module knows nothing about
 // the screen.
-import ./line { Edit, Line }
+import ./line { Edit, Line, is_edited }
 import ./moves { Move }
+import ./packing { holds_all }
 import ./trip { Trip }
 
 // Each move keeps what was typed for it, so that the player can leave and come back.
@@ -11,6 +12,10 @@ pub type Puzzle { pub readonly move: Move, pub readonly trip: Trip, pub readonly
 
 fn Puzzle.new(move: Move) -> Puzzle {
   Puzzle { move, trip: Trip.new(move.items()), line: Line.new() }
+}
+
+pub spec fn is_fully_packed(puzzle: Puzzle) -> Bool {
+  holds_all(puzzle.line.letters, puzzle.move.mira + puzzle.move.theo)
 }
 
 pub type Screen =
@@ -25,37 +30,110 @@ pub type App {
   pub readonly current: Size = 0,
   pub readonly screen: Screen = :packing,
 } where current < puzzles.size
+  // A receipt or an answer is only for a cargo that holds everything, and that has been counted.
+  claim if @screen is :receipt | :answer {
+    puzzle = @puzzles[@current]
+    is_fully_packed(puzzle)
+      and puzzle.trip.best is some(best)
+      and best.size <= puzzle.line.letters.size
+  }
+  claim if @screen is :refused { not is_fully_packed(@puzzles[@current]) }
+  claim every method { keeps_other_moves(old self, self) }
+  claim every method { keeps_best_honest(old self, self) }
+  // Only sending the van brings up a receipt, and only its receipt leads to an answer.
+  claim every method except [send_van] {
+    if @screen is :receipt | :answer {
+      (old @screen is :receipt | :answer) and @current == old @current and @puzzles == old @puzzles
+    }
+  }
 
-pub fn App.new() -> App { App { puzzles: moves.all.map(move => Puzzle.new(move)) } }
+// Whatever is done to one move, every other keeps its cargo, its cursor and its best result.
+spec fn keeps_other_moves(was: App, now: App) -> Bool {
+  now.puzzles.size == was.puzzles.size and every number in 0..was.puzzles.size {
+    now.puzzles[number].move == was.puzzles[number].move
+      and (number == was.current or now.puzzles[number] == was.puzzles[number])
+  }
+}
+
+// A best result only changes to a shorter load: the one that's on the receipt for that same move.
+spec fn keeps_best_honest(was: App, now: App) -> Bool {
+  now.puzzles.size == was.puzzles.size and every number in 0..was.puzzles.size {
+    (earlier, later) = (was.puzzles[number].trip.best, now.puzzles[number].trip.best)
+    if later != earlier {
+      now.screen is :receipt
+        and now.current == number
+        and later is some(best)
+        and best == was.puzzles[number].line.letters
+        and best == now.puzzles[number].line.letters
+        and if earlier is some(beaten) { best.size < beaten.size }
+    }
+  }
+}
+
+pub fn App.new() -> App {
+  claim result.current == 0 and result.screen is :packing
+  claim every puzzle in result.puzzles {
+    puzzle.trip.best is none and puzzle.line.letters.is_empty()
+  }
+
+  App { puzzles: moves.all.map(move => Puzzle.new(move)) }
+}
 
 pub fn App.puzzle(self) -> read Puzzle { @puzzles[@current] }
 
 pub fn App.edit_cargo(edit self, change: Edit) {
+  claim @screen is :packing and @current == old @current
+  claim is_edited((old self).puzzle().line, change, @puzzle().line)
+
   @puzzles[@current].line.apply(change)
   @screen = :packing
 }
 
 pub fn App.send_van(edit self) {
+  claim @screen == if is_fully_packed((old self).puzzle()) { Screen.receipt } else { :refused }
+  claim @current == old @current and @puzzle().line == (old self).puzzle().line
+
   edit puzzle = @puzzles[@current]
   has_left = puzzle.trip.send(puzzle.line.letters)
   @screen = if has_left { :receipt } else { :refused }
 }
 
 pub fn App.show_answer(edit self) {
+  claim @screen == if old @screen is :receipt { Screen.answer } else { old @screen }
+  claim @current == old @current and @puzzles == old @puzzles
+
   if @screen is :receipt { @screen = :answer }
 }
 
-pub fn App.resume_packing(edit self) { @screen = :packing }
+pub fn App.resume_packing(edit self) {
+  claim @screen is :packing and @current == old @current and @puzzles == old @puzzles
 
-pub fn App.show_overview(edit self) { @screen = :overview }
+  @screen = :packing
+}
 
+pub fn App.show_overview(edit self) {
+  claim @screen is :overview and @current == old @current and @puzzles == old @puzzles
+
+  @screen = :overview
+}
+
+// Moves are chosen in the overview. Any other screen would be about the move that was left.
 pub fn App.select(edit self, number: Size) {
   require number < @puzzles.size
+  claim @screen is :overview and @current == number and @puzzles == old @puzzles
 
   @current = number
+  @screen = :overview
 }
 
 pub fn App.next_move(edit self) {
+  claim @puzzles == old @puzzles
+  claim if old @current + 1 < @puzzles.size {
+    @current == old @current + 1 and @screen is :packing
+  } else {
+    @current == old @current and @screen is :overview
+  }
+
   if @current + 1 == @puzzles.size { return @show_overview() }
   @current += 1
   @screen = :packing
