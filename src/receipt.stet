@@ -1,11 +1,21 @@
 // Compares a load that was sent with the shortest possible one.
 import extra/term_ui as ui
 import extra/tui { Run, Style }
-import ./packing { Letter }
+import ./packing { Letter, holds_all }
 import ./styles { bold, good, muted }
 import ./trip { Trip }
 
 pub fn show(trip: Trip, cargo: [Letter]) {
+  proved require holds_all(cargo, trip.items) and trip.best is not none
+
+  // The verdict never counts below zero, and says "perfect" exactly when nothing is shorter.
+  claim before verdict(extra) {
+    extra >= 0
+      and (extra == 0) == every other: List<Letter> {
+        if holds_all(other, trip.items) { cargo.size <= other.size }
+      }
+  }
+
   extra = cargo.size - trip.target()
   style = if extra == 0 { good } else { Style { color: :yellow, bold: true } }
   ui.label(verdict(extra), style: style)

@@ -4,7 +4,7 @@ import ./solver
 
 pub type Trip {
   pub readonly items: List<Item>,
-  pub readonly shortest: List<Letter>,
+  shortest: List<Letter>,  // Private, since it would spoil the puzzle.
   pub readonly best: List<Letter>? = none,
 }
   // The target can be reached, and nothing that the player types can beat it.
@@ -28,6 +28,14 @@ pub fn Trip.target(self) -> Size {
   }
 
   @shortest.size
+}
+
+// Returns a shortest load. Nothing may ask for it before a van has left.
+pub fn Trip.answer(self) -> [Letter] {
+  proved require @best is not none
+  claim holds_all(result, @items) and result.size == @target()
+
+  @shortest
 }
 
 pub fn Trip.left_behind(self, cargo: [Letter]) -> List<Item> {

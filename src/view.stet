@@ -8,10 +8,15 @@ import ./overview
 import ./packing { Letter, spelled }
 import ./receipt
 import ./styles { bad, bold, good, muted }
+import ./trip { Trip }
 
 // This runs again after every key, so change the state only inside a handler, such as
 // `if ui.is_pressed(…)`.
 pub fn show(edit app: App) {
+  // App's claims are about its methods, so they wouldn't notice a key that began a new game.
+  claim never uses App.new
+  claim never uses Trip.answer except [answer_screen]
+
   ui.column(padding: (1, 0), () => {
     header(app)
     match app.screen {
@@ -76,6 +81,8 @@ fn insertions(text: Str) -> List<Edit> {
 }
 
 fn receipt_screen(edit app: App) {
+  proved require app.screen is :receipt
+
   caption(() => receipt.show(app.puzzle().trip, app.puzzle().line.letters))
   van(app.puzzle(), app.puzzle().line.letters, cursor: none)
   status(app.puzzle())
@@ -84,12 +91,14 @@ fn receipt_screen(edit app: App) {
 }
 
 fn answer_screen(edit app: App) {
+  proved require app.screen is :answer
+
   caption(() => {
-    ui.label("A shortest load  {spelled(app.puzzle().trip.shortest)}", style: good)
+    ui.label("A shortest load  {spelled(app.puzzle().trip.answer())}", style: good)
     ui.label("Your load        {spelled(app.puzzle().line.letters)}")
   })
 
-  van(app.puzzle(), app.puzzle().trip.shortest, cursor: none)
+  van(app.puzzle(), app.puzzle().trip.answer(), cursor: none)
   ui.label("Other loads may be just as short.", style: muted)
   keys_after_sending(edit app)
 }

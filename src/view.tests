@@ -1,5 +1,7 @@
 // A Session runs the view with no terminal.
+import ./moves
 import ./plain
+import ./solver { shortest_load }
 
 const left = "\x1b[D"
 const home = "\x1b[H"
@@ -94,7 +96,7 @@ test "the overview shows each best result, even after a worse one" {
 }
 
 test "the last move leads to the total" {
-  keys = App.new().puzzles.map(puzzle => "{spelled(puzzle.trip.shortest)}\r\r").join("")
+  keys = moves.all.map(move => "{spelled(shortest_load(move.items()))}\r\r").join("")
   expect screen_after(keys).contains("home, for 167 letters. Nobody could have paid less.")
   expect screen_after("xx{keys}").contains("home, for 169 letters. It can be done in 167.")
 }
@@ -102,7 +104,7 @@ test "the last move leads to the total" {
 test "every move's van fits whole in 80 by 24" {
   var app = App.new(), session = ui.Session.new((80, 24))
   for puzzle in copy app.puzzles {
-    for keys in [spelled(puzzle.trip.shortest), copy "\r", copy "?"] {
+    for keys in [spelled(shortest_load(puzzle.trip.items)), copy "\r", copy "?"] {
       session.send_keys(keys)
       screen = render(edit session, edit app)
       expect screen.count("✓") == puzzle.trip.items.size
