@@ -1,4 +1,6 @@
 import ./packing { letters }
+import ./picture { expect_truthful }
+import ./plain { FewLetters }
 
 fn drawn(number: Size, cargo: Str, target: Size, cursor: Size, size: (Int, Int)) -> Frame {
   var frame = Frame.new(size)
@@ -6,7 +8,7 @@ fn drawn(number: Size, cargo: Str, target: Size, cursor: Size, size: (Int, Int))
   frame
 }
 
-fn picture(frame: Frame) -> Text { frame.text().trim() }
+fn trimmed(frame: Frame) -> Text { frame.text().trim() }
 
 fn style_at(frame: Frame, column: Int, row: Int) -> Style {
   var end = 0
@@ -21,7 +23,7 @@ fn style_at(frame: Frame, column: Int, row: Int) -> Style {
 test "threads join each item to the letters that it uses" {
   frame = drawn(0, "stlable", 9, 7, (78, 15))
   expect frame.cursor == (37, 7)
-  expect picture(frame) == """
+  expect trimmed(frame) == """
     ✓ table                  t───a─b─l─e
                              │   │ │ │ │
     □ lamp                   │ l─a │ │ │
@@ -35,7 +37,7 @@ test "threads join each item to the letters that it uses" {
 }
 
 test "a fragile thread is doubled, and the van stretches past the target" {
-  expect picture(drawn(4, "cxhervasetexx", 10, 0, (78, 9))) == """
+  expect trimmed(drawn(4, "cxhervasetexx", 10, 0, (78, 9))) == """
     ✓ chest                c───h─e───────s───t
     ✓ vase fragile         │   │ │   v═a═s═e │
     ▲ Mira             ╭───┴───┴─┴───┴─┴─┴─┴─┴─╌╌╌╌╌╌─┬──╮
@@ -48,7 +50,7 @@ test "a fragile thread is doubled, and the van stretches past the target" {
 test "a cargo that doesn't fit scrolls with the cursor" {
   frame = drawn(11, "blafernscakettle", 16, 8, (46, 9))
   expect frame.cursor == (29, 4)
-  expect picture(frame) == """
+  expect trimmed(frame) == """
     ✓ blanket             ───n───────k─e─
     ✓ kettle                 │       k─e─
     ✓ fern fragile        ═r═n       │ │
@@ -80,5 +82,48 @@ test "every label clears the van" {
   for item in moves.all[each(0..moves.all.size)].items() {
     tag = if item.is_fragile { " fragile" } else { "" }
     expect "✓ {spelled(item.word)}{tag}".char_count() < van_column
+  }
+}
+
+type ShortWord = List<FewLetters> where 1 <= it.size <= 5
+type FewItems = List<(ShortWord, Bool)> where 1 <= it.size <= 3
+type Cargo = List<FewLetters> where it.size <= 30
+type Target = Int where 1 <= it <= 25
+type Rows = Int where min_rows <= it <= 20
+
+fn items_of(words: FewItems) -> List<Item> {
+  words.map(((word, is_fragile)) => Item { word: plain.widened(word), is_fragile })
+}
+
+// The narrowest van has seven slots, so a cargo that's been doubled often scrolls in it.
+test "the ticks and threads tell the truth about any cargo, scrolled or not" (
+  mira: FewItems,
+  theo: FewItems,
+  typed: Cargo,
+  target: Target,
+  choice: u8,
+  rows: Rows,
+) {
+  move = Move { title: "", story: "", mira: items_of(mira), theo: items_of(theo) }
+  for cargo in [plain.widened(typed), plain.widened(typed + typed.reversed())] {
+    for cursor in [none, some(Size(choice % (cargo.size + 1))), some(cargo.size)] {
+      for columns in [min_columns, min_columns + 5, 160] {
+        var frame = Frame.new((columns, rows))
+        draw(edit frame, move, cargo, target, cursor)
+        expect_truthful(frame, move, cargo, target, cursor)
+      }
+    }
+  }
+}
+
+test "they tell the truth about every move, wherever it's scrolled to" {
+  move = moves.all[each(0..moves.all.size)]
+  var cargo = move.items().flat_map(item => item.word + ['z'])
+  if each(false, true) { cargo.retain(letter => letter != 'e') }
+  for cursor in 0..=cargo.size {
+    var frame =
+      Frame.new((min_columns + cursor % 2, if cursor % 3 == 0 { min_rows } else { roomy_rows }))
+    draw(edit frame, move, cargo, 12, cursor)
+    expect_truthful(frame, move, cargo, 12, cursor)
   }
 }
