@@ -1,9 +1,11 @@
 // Plays the game and a plain model of it with the same keys, and compares their state and the
 // screen.
 import extra/term_ui as ui
+import extra/tui { Frame }
 import ./app { App, Screen }
 import ./moves
 import ./packing { Item, Letter, letters, spelled }
+import ./picture { expect_truthful }
 import ./plain
 import ./view
 
@@ -129,6 +131,105 @@ fn Game.expect_agreement(edit self) {
     expect puzzle.line.letters == page.cargo and puzzle.line.cursor == page.cursor
     expect puzzle.trip.best == page.best()
   }
+
+  if not @model.has_quit { @model.expect_screen(frame) }
+}
+
+fn target_of(number: Size) -> Size { perfect_loads[number].size }
+
+fn Model.expect_screen(self, frame: Frame) {
+  page = @pages[@current]
+  text = frame.text()
+  if @screen is not :receipt { expect not text.contains("Shortest possible") }
+  if @screen is not :answer { expect not text.contains("A shortest load") }
+  if frame.columns < 48 or frame.rows < 17 { return expect_no_van(text) }
+
+  (move, target) = (moves.all[@current], target_of(@current))
+  match @screen {
+    :packing | :refused => expect_truthful(frame, move, page.cargo, target, page.cursor)
+    :receipt => expect_truthful(frame, move, page.cargo, target, cursor: none)
+    :answer => {
+      (_, some(rest)) = text.cut_text("A shortest load") else panic("there's no answer")
+      answer = letters(rest.lines()[0].trim())
+      expect answer.size == target and @items().all(item => plain.holds(answer, item))
+      expect_truthful(frame, move, answer, target, cursor: none)
+    }
+    :overview => expect_no_van(text)
+  }
+
+  // A smaller window may cut a line short.
+  if frame.columns >= 80 and frame.rows >= 24 {
+    shown = text.lines().map(line => line.words().list().join(" "))
+    for line in @wanted_lines() { expect shown.has(line) }
+  }
+}
+
+fn expect_no_van(text: Str) { expect not text.contains("▲ Mira") }
+
+// The lines that have numbers or names in them, with one space between their words.
+fn Model.wanted_lines(self) -> List<Text> {
+  title = "{@current + 1}/12 {moves.all[@current].title} One Van for Both Households"
+  missing = @missing().map(item => spelled(item.word)).join(", ")
+  match @screen {
+    :packing => [title, @status()]
+    :refused => [title, "Wait! Still on the curb: {missing}"]
+    :receipt => [title, @status()] + @receipt_lines()
+    :answer => [title]
+    :overview => @menu_lines()
+  }
+}
+
+fn Model.status(self) -> Text {
+  page = @pages[@current]
+  packed = "Packed {@items().size - @missing().size} of {@items().size}"
+  best = if page.best() is some(load) { " Your best {load.size}" } else { "" }
+  "{packed} Letters {page.cargo.size} Target {target_of(@current)}{best}"
+}
+
+fn Model.receipt_lines(self) -> List<Text> {
+  (size, target) = (@pages[@current].cargo.size, target_of(@current))
+  unshared = @items().sum(item => item.word.size)
+  var lines: List<Text> = [
+    match size - target {
+      0 => "★ A perfect load! No shorter one exists."
+      1 => "So close! Everything arrived, with 1 letter too many."
+      2..=4 => "Snug. Everything arrived, with {size - target} letters too many."
+      else => "The driver is delighted: {size - target} letters too many."
+    },
+    "Shortest possible {target} {"■".repeat(target)}",
+    "With no sharing {unshared} {"■".repeat(unshared)}",
+  ]
+
+  if size <= 50 { lines.push("Your load {size} {"■".repeat(size)}") }  // A longer bar may not fit.
+  lines
+}
+
+fn Model.menu_lines(self) -> List<Text> {
+  var lines = List<Text>(), made = 0, perfect = 0, paid = 0
+  for number, page in @pages {
+    target = target_of(number)
+    var line = "{number + 1} {moves.all[number].title} {target}"
+    if page.best() is some(best) {
+      line += if best.size == target { " {target} ★" } else { " {best.size} +{best.size - target}" }
+      made += 1
+      paid += best.size
+      if best.size == target { perfect += 1 }
+    }
+
+    lines.push(line)
+  }
+
+  lines.push(
+    if made < 12 {
+      "{made} of 12 moves made, {perfect} of them perfect."
+    } else if perfect < 12 {
+      "Mira and Theo are home, for {paid} letters. It can be done in 167."
+    } else {
+      "Mira and Theo are home, for 167 letters. Nobody could have paid less."
+    }
+  )
+
+  lines
 }
 
 // Single keys would seldom fill a van, so some steps take several.
@@ -209,4 +310,32 @@ test "every key does what it should on every screen, of the first move, a middle
     next.take_step(step)
     next.expect_agreement()
   }
+}
+
+test "a whole game adds up, move by move" {
+  var game = Game.new()
+  most_spare = each(0, 3)
+  for number in 0..moves.all.size {
+    for step in [Step.send_unshared, :send_perfect(number % (most_spare + 1)), :key(:question)] {
+      game.take_step(step)
+      game.expect_agreement()
+    }
+
+    game.press([:enter])
+    game.expect_agreement()
+  }
+
+  expect game.app.screen is :overview
+}
+
+test "the van is drawn from 48 by 17 up, and the keys work in any window" {
+  var game = Game.new()
+  (columns, rows) = each((0, 0), (1, 1), (47, 17), (48, 16), (120, 16), (48, 17))
+  game.take_step(:resize(columns, rows))
+  for step in [Step.choose_next, :word(0), :key(:enter), :send_unshared, :key(:question)] {
+    game.take_step(step)
+    game.expect_agreement()
+  }
+
+  expect game.app.screen is :answer and game.app.current == 1
 }
