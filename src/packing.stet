@@ -114,8 +114,8 @@ fn earliest_thread(word: [Letter], cargo: [Letter]) -> List<Size> {
 
   var places = List<Size>()
   for place, letter in cargo {
+    // As much of the word is aboard as the cargo so far allows.
     invariant is_progress_in_order(places.size, word, cargo[..place])
-    invariant takes_first_chances(places, word, cargo)
     invariant every skipped in 0..place {
       if places.size < word.size and (places.size == 0 or skipped > places[places.size - 1]) {
         cargo[skipped] != word[places.size]
@@ -137,13 +137,6 @@ fn unbroken_thread(word: [Letter], cargo: [Letter]) -> List<Size> {
 
   var best_start: Size = 0, best_size: Size = 0
   for start in 0..cargo.size {
-    invariant best_size <= word.size and best_start + best_size <= cargo.size
-    invariant every earlier in 0..start {
-      if earlier + word.size <= cargo.size and cargo[earlier..earlier + word.size] == word {
-        best_size == word.size
-      }
-    }
-
     invariant every earlier in 0..start {
       every size in 1..=word.size {
         if has_run_at(cargo, earlier, word[..size]) {
@@ -193,10 +186,6 @@ pub proof fn no_reading_goes_further(item: Item, cargo: [Letter], reading: [Size
   if not item.is_fragile {
     reading_appears_in_order(reading, item.word, cargo)
   } else if reading.size > 0 {
-    prove every at in 0..reading.size { reading[at] == reading[0] + at } by {
-      counts_up(reading, at)
-    }
-
     prove has_run_at(cargo, reading[0], item.word[..reading.size])
   }
 }

@@ -45,6 +45,8 @@ pub fn shortest_load(items: [Item]) -> List<Letter> {
     }
 
     prove every progress in seen { not all_aboard(items, progress) }
+
+    // Every load of this length has been ruled out, so the search may go one letter deeper.
     prove every cargo: List<Letter> {
       if cargo.size <= depth { not holds_all(cargo, items) }
     }
