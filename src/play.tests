@@ -328,6 +328,27 @@ test "a whole game adds up, move by move" {
   expect game.app.screen is :overview
 }
 
+test "a worse load gets its own receipt, and going on leaves the next move as it was" {
+  var game = Game.new()
+  game.choose(:down)
+  game.send(letters("kettleladleplatter".repeat(2)))
+  steps: List<Step> = [
+    :choose_previous,
+    :send_perfect(0),
+    :send_unshared,
+    :key(:question),
+    :key(:enter),
+    :key(:escape),
+  ]
+
+  for step in steps {
+    game.take_step(step)
+    game.expect_agreement()
+  }
+
+  expect game.app.puzzles[..2].map(puzzle => puzzle.trip.best?.size else 0) == [9, 36]
+}
+
 test "the van is drawn from 48 by 17 up, and the keys work in any window" {
   var game = Game.new()
   (columns, rows) = each((0, 0), (1, 1), (47, 17), (48, 16), (120, 16), (48, 17))

@@ -83,6 +83,11 @@ fn insertions(text: Str) -> List<Edit> {
 fn receipt_screen(edit app: App) {
   proved require app.screen is :receipt
 
+  // The receipt is for the load that was just sent, which may not be the best one.
+  claim before receipt.show(trip, cargo) {
+    trip == (old app).puzzle().trip and cargo == (old app).puzzle().line.letters
+  }
+
   caption(() => receipt.show(app.puzzle().trip, app.puzzle().line.letters))
   van(app.puzzle(), app.puzzle().line.letters, cursor: none)
   status(app.puzzle())
