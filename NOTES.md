@@ -11,12 +11,14 @@
 4. A thread never lies. It runs through cargo letters that spell its item, in order.
 5. The van never leaves anything behind, and never refuses a load that holds everything.
 6. My best result on a move is a load that I really sent, and it never gets worse.
+7. A receipt is only for a cargo that holds everything, and a shortest load is shown only after that move's van has left.
+8. Each move keeps its cargo and its best result while another is being played.
 
 ## Other rules
-- The cargo has no limit on its length. The van has a slot for each letter of the target, stretches past that, and scrolls when it outgrows the window.
+- The cargo has no limit on its length. The van has a slot for each letter of the target, stretches past that, and scrolls when it outgrows the window. The receipt and the answer have no cursor, and show its start.
 - Capitals are typed as lower-case letters. Other characters are ignored, in a paste too.
+- Ctrl-A and Ctrl-E are Home and End while packing.
 - If a word can be read in several ways, a sturdy item's thread takes each letter at its first chance. A fragile item's takes its longest unbroken beginning, and the last of those if there's a tie.
-- Each move keeps its cargo and its best result while another is being played.
 - A result still counts if a shortest load was shown first.
 - Going on from the last move opens the menu, which totals the best results once every move has one.
 - The van isn't drawn in a window under 48 columns or 17 rows. A message asks for a larger one, and the keys still work.
