@@ -70,6 +70,13 @@ test "a letter shows whether it's used once, shared or wasted" {
   expect style_at(frame, 25, 2).color == warm[0] and style_at(frame, 25, 10).color == cool[0]
 }
 
+test "desk and papers have different colors on a terminal that has only sixteen" {
+  frame = drawn(7, "", 16, 0, (78, 9))
+  expect frame.text().lines()[0] == "□ desk" and frame.text().lines()[2] == "□ papers"
+  expect tui.format_runs(frame.runs()[0][..1], :ansi16)
+    != tui.format_runs(frame.runs()[2][..1], :ansi16)
+}
+
 test "the cursor is always on its own letter" {
   cargo = "abcdefghijklmnopqrstuvwxyz"
   cursor = each(0..cargo.size)
