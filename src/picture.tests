@@ -1,6 +1,7 @@
 // Reads the van and the threads back off a frame, as a player would, and holds them to the plain
 // rules. It finds everything by what's drawn, and calls none of the game's code.
-import extra/tui { Frame, Style }
+import colors { ColorSupport }
+import extra/tui { Frame, Run, Style }
 import ./moves { Move }
 import ./packing { Item, Letter }
 import ./plain
@@ -19,7 +20,7 @@ pub fn expect_truthful(frame: Frame, move: Move, cargo: [Letter], target: Size, 
   cells = cells_of(frame)
   van = find_van(frame, cursor)
   picture = Picture { cells, van, tracks: find_tracks(cells, van, move, cargo) }
-  expect Set.of(picture.tracks.map(track => "{track.style.color}")).size == picture.tracks.size
+  expect_own_colors(picture.tracks)
   expect_cargo(picture, cargo, target)
   for track in picture.tracks {
     expect_label(picture, track, cargo)
@@ -74,6 +75,14 @@ fn find_tracks(cells: [List<Cell>], van: Van, move: Move, cargo: [Letter]) -> Li
 
   expect tracks.size == items.size
   tracks
+}
+
+// A terminal with fewer colors is sent the nearest that it has, so this compares what's sent.
+fn expect_own_colors(tracks: [Track]) {
+  for palette in [ColorSupport.ansi16, :ansi256, :true_color] {
+    sent = tracks.map(track => tui.format_runs([Run { text: "─", style: track.style }], palette))
+    expect Set.of(sent).size == tracks.size
+  }
 }
 
 fn expect_cargo(picture: Picture, cargo: [Letter], target: Size) {
