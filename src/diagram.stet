@@ -20,7 +20,8 @@ const van_column = 19
 const first_slot_column = van_column + 4
 const cab_width = 9
 
-const warm: [Color; 3] = [:numbered(208), :numbered(205), :numbered(178)]
+// With only 16 colors, these become red, magenta and yellow, and then cyan, green and blue.
+const warm: [Color; 3] = [:numbered(202), :numbered(206), :numbered(178)]
 const cool: [Color; 3] = [:numbered(39), :numbered(41), :numbered(141)]
 
 // An item, its row on the screen, and the places in the cargo that it uses.
