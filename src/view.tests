@@ -42,6 +42,10 @@ test "the line can be edited" {
   expect screen_after("lamp\x15").contains("Letters 0")
 }
 
+test "Backspace erases on a terminal that sends it as Ctrl-H" {
+  expect screen_after("lampx\x08").contains("│   l a m p · ")
+}
+
 test "a window that's too small says so" {
   expect screen_after("lamp", each((47, 24), (80, 12))).contains("Make the window larger.")
   expect screen_after("lamp", (48, 18)).contains("│   l a m p · ")
