@@ -16,19 +16,20 @@ const perfect_loads: List<Text> = [
   "fporstemirrornamentit", "blafernscakettle",
 ]
 
-table Key   | bytes: Str {
-  backspace | "\x7f"
-  delete    | "\x1b[3~"
-  clear     | "\x15"
-  left      | "\x1b[D"
-  right     | "\x1b[C"
-  up        | "\x1b[A"
-  down      | "\x1b[B"
-  home      | "\x1b[H"
-  end       | "\x1b[F"
-  enter     | "\r"
-  escape    | "\x1b"
-  question  | "?"
+// Terminals differ in what they send for a key. These are from terminfo, with the commonest first.
+table Key   | spellings: [Str] {
+  backspace | ["\x7f", "\x08"]
+  delete    | ["\x1b[3~"]
+  clear     | ["\x15"]
+  left      | ["\x1b[D", "\x1bOD"]
+  right     | ["\x1b[C", "\x1bOC"]
+  up        | ["\x1b[A", "\x1bOA"]
+  down      | ["\x1b[B", "\x1bOB"]
+  home      | ["\x1b[H", "\x1bOH", "\x1b[1~", "\x1b[7~"]
+  end       | ["\x1b[F", "\x1bOF", "\x1b[4~", "\x1b[8~"]
+  enter     | ["\r", "\x1bOM"]
+  escape    | ["\x1b"]
+  question  | ["?"]
 }
 
 // Unlike the game, the model remembers every load that was sent.
@@ -115,10 +116,12 @@ fn Game.type_in(edit self, word: [Letter]) {
 }
 
 fn Game.press(edit self, keys: [Key]) {
-  for key in keys {
-    @session.send_keys(key.bytes, uses_alt: false)
-    @model.press(key)
-  }
+  for key in keys { @press_as(key, key.spellings[0]) }
+}
+
+fn Game.press_as(edit self, key: Key, spelling: Str) {
+  @session.send_keys(spelling, uses_alt: false)
+  @model.press(key)
 }
 
 fn Game.expect_agreement(edit self) {
@@ -304,10 +307,17 @@ test "every key does what it should on every screen, of the first move, a middle
 
   game.expect_agreement()
   expect game.app.screen == screen
-  steps = Key.all.map(key => Step.key(key)) + [:letter('a'), :letter('q')]
-  for step in steps {
+  for key in Key.all {
+    for spelling in key.spellings {
+      var next = copy game
+      next.press_as(key, spelling)
+      next.expect_agreement()
+    }
+  }
+
+  for letter in letters("aq") {
     var next = copy game
-    next.take_step(step)
+    next.type_in([letter])
     next.expect_agreement()
   }
 }
