@@ -17,7 +17,7 @@
 ## Other rules
 - The cargo has no limit on its length. The van has a slot for each letter of the target, stretches past that, and scrolls when it outgrows the window. The receipt and the answer have no cursor, and show its start.
 - Capitals are typed as lower-case letters. Other characters are ignored, in a paste too.
-- Ctrl-A and Ctrl-E are Home and End while packing.
+- Ctrl-A and Ctrl-E are Home and End while packing. Ctrl-H is Backspace, since some terminals send that for it.
 - If a word can be read in several ways, a sturdy item's thread takes each letter at its first chance. A fragile item's takes its longest unbroken beginning, and the last of those if there's a tie.
 - A result still counts if a shortest load was shown first.
 - Going on from the last move opens the menu, which totals the best results once every move has one.

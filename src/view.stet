@@ -66,7 +66,7 @@ fn edits_for(event: Event) -> List<Edit> {
   match event {
     :key(:char(typed), :plain) => insertions("{typed}")
     :paste(text) => insertions(text)
-    :key(:backspace, _) => [:erase_left]
+    :key(:backspace, _) | :key(:char('h'), :ctrl) => [:erase_left]
     :key(:delete, _) => [:erase_right]
     :key(:left, _) => [:left]
     :key(:right, _) => [:right]
