@@ -51,6 +51,10 @@ test "a window that's too small says so" {
   expect screen_after("lamp", (48, 18)).contains("│   l a m p · ")
 }
 
+test "a window with no row to spare for the van says so too" {
+  expect screen_after("lamp", (80, 8)).contains("Make the window larger.")
+}
+
 test "the van won't leave anything behind, and says what's missing" {
   expect screen_after("table\r").contains("Still on the curb: lamp, stable")
   expect screen_after("table\rx").contains("Packed 1 of 3   Letters 6")
