@@ -145,7 +145,12 @@ fn Model.expect_screen(self, frame: Frame) {
   text = frame.text()
   if @screen is not :receipt { expect not text.contains("Shortest possible") }
   if @screen is not :answer { expect not text.contains("A shortest load") }
-  if frame.columns < 48 or frame.rows < 17 { return expect_no_van(text) }
+  is_cramped = frame.columns < 48 or frame.rows < 17
+  if frame.columns >= 25 and frame.rows >= 1 {  // That's room for the message and the margins.
+    expect text.contains("Make the window larger.") == (is_cramped and @screen is not :overview)
+  }
+
+  if is_cramped { return expect_no_van(text) }
 
   (move, target) = (moves.all[@current], target_of(@current))
   match @screen {
@@ -369,4 +374,17 @@ test "the van is drawn from 48 by 17 up, and the keys work in any window" {
   }
 
   expect game.app.screen is :answer and game.app.current == 1
+}
+
+test "every screen with a van shows it or asks for a larger window, at any height" {
+  var game = Game.new()
+  for step in [Step.word(0), :key(:enter), :send_unshared, :key(:question)] {
+    game.take_step(step)
+    for columns in [25, 47, 48, 80] {
+      for rows in 1..=18 {
+        game.take_step(:resize(columns, rows))
+        game.expect_agreement()
+      }
+    }
+  }
 }
