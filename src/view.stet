@@ -10,6 +10,8 @@ import ./receipt
 import ./styles { bad, bold, good, muted }
 import ./trip { Trip }
 
+const too_small = "Make the window larger."
+
 // This runs again after every key, so change the state only inside a handler, such as
 // `if ui.is_pressed(…)`.
 pub fn show(edit app: App) {
@@ -122,12 +124,19 @@ fn van(puzzle: Puzzle, cargo: [Letter], cursor: Size?) {
     move.mira + move.theo == puzzle.trip.items and drawn == cargo and target == puzzle.trip.target()
   }
 
-  ui.canvas((edit frame) => {
-    if frame.columns < diagram.min_columns or frame.rows < diagram.min_rows {
-      return frame.put(0, 0, "Make the window larger.", bad)
+  ui.with_size((_, rows) => {
+    // With no row to spare here, the message covers the header.
+    if rows == 0 {
+      ui.overlay(:top_left, width: :fill, () => ui.label(too_small, style: bad))
     }
 
-    diagram.draw(edit frame, puzzle.move, cargo, puzzle.trip.target(), cursor)
+    ui.canvas((edit frame) => {
+      if frame.columns < diagram.min_columns or frame.rows < diagram.min_rows {
+        return frame.put(0, 0, too_small, bad)
+      }
+
+      diagram.draw(edit frame, puzzle.move, cargo, puzzle.trip.target(), cursor)
+    })
   })
 }
 
