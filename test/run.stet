@@ -37,7 +37,12 @@ fn main() {
   // The cargo has no limit, so try a paste that's far longer than anyone would type.
   terminal.add("\r\x1b[200~{"kettleladleplatter".repeat(5000)}\x1b[201~\r".bytes)
   wait_for(terminal, edit screen, "89989 letters too many")
-  terminal.add("\r\x1bq".bytes)
+
+  // A paste in front of a long cargo has to be as quick as one at its end.
+  flood = "\x1b[200~{"x".repeat(2_000_000)}\x1b[201~"
+  terminal.add("\r{flood}\x1b[H{flood}".bytes)
+  wait_for(terminal, edit screen, "Letters 4000000")
+  terminal.add("\x1bq".bytes)
 
   // Read to the end, since it can't end while the terminal's buffer is full.
   while tasks.limit_waits(10s, () => terminal.next()) is not none {}
