@@ -54,6 +54,9 @@ fn packing_screen(edit app: App) {
   if app.screen is :refused { refusal(app.puzzle()) } else { status(app.puzzle()) }
 
   ui.on_event(event => {
+    // An edit may move the whole cargo, so a paste mustn't be made a letter at a time.
+    claim App.edit_cargo.calls.size <= 1
+
     changes = edits_for(event)
     for change in changes { app.edit_cargo(change) }
     not changes.is_empty()
