@@ -2,7 +2,7 @@ import ./packing { letters }
 
 test "a receipt or an answer doesn't follow the player to another move" {
   var app = App.new()
-  for letter in letters("stablamep") { app.edit_cargo(:insert(letter)) }
+  app.edit_cargo(:insert(letters("stablamep")))
   app.send_van()
   expect app.screen is :receipt
   if each(false, true) { app.show_answer() }

@@ -4,7 +4,7 @@ import ./packing { Letter }
 pub type Line { pub readonly letters: List<Letter> = [], pub readonly cursor: Size = 0 }
   where cursor <= letters.size
 
-pub type Edit = insert(Letter) | erase_left | erase_right | clear | left | right | home | end
+pub type Edit = insert(List<Letter>) | erase_left | erase_right | clear | left | right | home | end
 
 pub fn Line.new() -> Line { Line {} }
 
@@ -12,7 +12,7 @@ pub fn Line.new() -> Line { Line {} }
 pub spec fn is_edited(was: Line, change: Edit, now: Line) -> Bool {
   (left, right) = (was.letters[..was.cursor], was.letters[was.cursor..])
   match change {
-    :insert(letter) => now.letters == left + [letter] + right and now.cursor == left.size + 1
+    :insert(typed) => now.letters == left + typed + right and now.cursor == left.size + typed.size
     :erase_left => now.cursor == max(left.size - 1, 0) and now.letters == left[..now.cursor] + right
     :erase_right => now.cursor == left.size and now.letters == left + right[min(1, right.size)..]
     :clear => now.letters.size == 0
@@ -27,9 +27,9 @@ pub fn Line.apply(edit self, change: Edit) {
   claim is_edited(old self, change, self)
 
   match change {
-    :insert(letter) => {
-      @letters.insert(@cursor, letter)
-      @cursor += 1
+    :insert(typed) => {
+      @letters.replace_range(@cursor, @cursor, typed)
+      @cursor += typed.size
     }
     :erase_left => if @cursor > 0 {
       @cursor -= 1

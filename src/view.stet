@@ -57,9 +57,9 @@ fn packing_screen(edit app: App) {
     // An edit may move the whole cargo, so a paste mustn't be made a letter at a time.
     claim App.edit_cargo.calls.size <= 1
 
-    changes = edits_for(event)
-    for change in changes { app.edit_cargo(change) }
-    not changes.is_empty()
+    change = edit_for(event) else return false
+    app.edit_cargo(change)
+    true
   })
 
   if ui.is_pressed(:enter, help: "send the van") { app.send_van() }
@@ -67,22 +67,23 @@ fn packing_screen(edit app: App) {
   if ui.is_pressed(:escape, help: "menu") { app.show_overview() }
 }
 
-fn edits_for(event: Event) -> List<Edit> {
+fn edit_for(event: Event) -> Edit? {
   match event {
-    :key(:char(typed), :plain) => insertions("{typed}")
-    :paste(text) => insertions(text)
-    :key(:backspace, _) | :key(:char('h'), :ctrl) => [:erase_left]
-    :key(:delete, _) => [:erase_right]
-    :key(:left, _) => [:left]
-    :key(:right, _) => [:right]
-    :key(:home, _) | :key(:char('a'), :ctrl) => [:home]
-    :key(:end, _) | :key(:char('e'), :ctrl) => [:end]
-    else => []
+    :key(:char(typed), :plain) => insertion("{typed}")
+    :paste(text) => insertion(text)
+    :key(:backspace, _) | :key(:char('h'), :ctrl) => :erase_left
+    :key(:delete, _) => :erase_right
+    :key(:left, _) => :left
+    :key(:right, _) => :right
+    :key(:home, _) | :key(:char('a'), :ctrl) => :home
+    :key(:end, _) | :key(:char('e'), :ctrl) => :end
+    else => none
   }
 }
 
-fn insertions(text: Str) -> List<Edit> {
-  text.bytes.filter_map(byte => Letter.of(byte.lower_ascii())).map(letter => Edit.insert(letter))
+fn insertion(text: Str) -> Edit? {
+  typed = text.bytes.filter_map(byte => Letter.of(byte.lower_ascii()))
+  if typed.is_empty() { none } else { :insert(typed) }
 }
 
 fn receipt_screen(edit app: App) {
