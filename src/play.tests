@@ -144,7 +144,7 @@ fn Model.expect_screen(self, frame: Frame) {
   page = @pages[@current]
   text = frame.text()
   if @screen is not :receipt { expect not text.contains("Shortest possible") }
-  if @screen is not :answer { expect not text.contains("A shortest load") }
+  if @screen is not :answer { @expect_no_spoiler(text) }
   is_cramped = frame.columns < 48 or frame.rows < 17
   if frame.columns >= 25 and frame.rows >= 1 {  // That's room for the message and the margins.
     expect text.contains("Make the window larger.") == (is_cramped and @screen is not :overview)
@@ -169,6 +169,16 @@ fn Model.expect_screen(self, frame: Frame) {
   if frame.columns >= 80 and frame.rows >= 24 {
     shown = text.lines().map(line => line.words().list().join(" "))
     for line in @wanted_lines() { expect shown.has(line) }
+  }
+}
+
+// The van's letters have spaces between them, so a word that holds everything isn't the player's.
+fn Model.expect_no_spoiler(self, text: Str) {
+  expect not text.contains("A shortest load")
+  items = @items()
+  for word in text.words() {
+    load = word.bytes.filter_map(byte => Letter.of(byte.lower_ascii()))
+    expect not items.all(item => plain.holds(load, item))
   }
 }
 

@@ -7,6 +7,7 @@ import ./line { Edit }
 import ./overview
 import ./packing { Letter, spelled }
 import ./receipt
+import ./solver
 import ./styles { bad, bold, good, muted }
 import ./trip { Trip }
 
@@ -17,7 +18,10 @@ const too_small = "Make the window larger."
 pub fn show(edit app: App) {
   // App's claims are about its methods, so they wouldn't notice a key that began a new game.
   claim never uses App.new
+
+  // No other screen can get at a shortest load, by asking the trip or by searching again.
   claim never uses Trip.answer except [answer_screen]
+  claim never uses solver.shortest_load
 
   ui.column(padding: (1, 0), () => {
     header(app)
