@@ -40,6 +40,9 @@ fn Bed.shows(self, place: Int) -> Bool { @first <= place < @end }
 pub fn draw(edit frame: Frame, move: Move, cargo: [Letter], target: Size, cursor: Size?) {
   require frame.columns >= min_columns and frame.rows >= min_rows
 
+  // The threads are for the whole cargo, and not just the part that's in sight.
+  claim before threads_of(threaded, through, _, _) { threaded == move and through == cargo }
+
   slots = max(target, cargo.size)
   in_sight = min(slots, (frame.columns - first_slot_column - cab_width) / 2)
   worth_showing = min(slots, cargo.size + 1)  // Empty slots never push cargo out of sight.

@@ -5,7 +5,7 @@ import ./app { App, Puzzle }
 import ./diagram
 import ./line { Edit }
 import ./overview
-import ./packing { Letter, spelled }
+import ./packing { Letter, holds_all, spelled }
 import ./receipt
 import ./solver
 import ./styles { bad, bold, good, muted }
@@ -53,6 +53,11 @@ fn header(app: App) {
 }
 
 fn packing_screen(edit app: App) {
+  // The ticks are for the cargo that Enter would send.
+  claim before van(puzzle, cargo, _) {
+    puzzle == (old app).puzzle() and cargo == puzzle.line.letters
+  }
+
   caption(() => ui.text(app.puzzle().move.story))
   van(app.puzzle(), app.puzzle().line.letters, app.puzzle().line.cursor)
   if app.screen is :refused { refusal(app.puzzle()) } else { status(app.puzzle()) }
@@ -98,6 +103,10 @@ fn receipt_screen(edit app: App) {
     trip == (old app).puzzle().trip and cargo == (old app).puzzle().line.letters
   }
 
+  claim before van(puzzle, cargo, _) {
+    puzzle == (old app).puzzle() and cargo == puzzle.line.letters
+  }
+
   caption(() => receipt.show(app.puzzle().trip, app.puzzle().line.letters))
   van(app.puzzle(), app.puzzle().line.letters, cursor: none)
   status(app.puzzle())
@@ -107,6 +116,13 @@ fn receipt_screen(edit app: App) {
 
 fn answer_screen(edit app: App) {
   proved require app.screen is :answer
+
+  // The van holds a shortest load for this move.
+  claim before van(puzzle, cargo, _) {
+    puzzle == (old app).puzzle()
+      and holds_all(cargo, puzzle.trip.items)
+      and cargo.size == puzzle.trip.target()
+  }
 
   caption(() => {
     ui.label("A shortest load  {spelled(app.puzzle().trip.answer())}", style: good)
