@@ -192,7 +192,7 @@ fn Model.wanted_lines(self) -> List<Text> {
     :packing => [title, @status()]
     :refused => [title, "Wait! Still on the curb: {missing}"]
     :receipt => [title, @status()] + @receipt_lines()
-    :answer => [title]
+    :answer => [title] + @answer_lines()
     :overview => @menu_lines()
   }
 }
@@ -220,6 +220,11 @@ fn Model.receipt_lines(self) -> List<Text> {
 
   if size <= 50 { lines.push("Your load {size} {"■".repeat(size)}") }  // A longer bar may not fit.
   lines
+}
+
+fn Model.answer_lines(self) -> List<Text> {
+  cargo = @pages[@current].cargo
+  if cargo.size <= 61 { ["Your load {spelled(cargo)}"] } else { [] }  // A longer one is cut short.
 }
 
 fn Model.menu_lines(self) -> List<Text> {
