@@ -115,6 +115,13 @@ fn Game.type_in(edit self, word: [Letter]) {
   for letter in word { @model.type_letter(letter) }
 }
 
+// Only the letters count, and only while packing. So a pasted q or line break isn't a key.
+fn Game.paste(edit self, word: [Letter]) {
+  @session.send_keys("\x1b[200~{spelled(word).upper_ascii()}?\r\x1b[201~", uses_alt: false)
+  if @model.screen is not :packing | :refused { return }
+  for letter in word { @model.type_letter(letter) }
+}
+
 fn Game.press(edit self, keys: [Key]) {
   for key in keys { @press_as(key, key.spellings[0]) }
 }
@@ -260,6 +267,7 @@ type Step =
   | key(Key)
   | letter(Letter)
   | word(u8)
+  | paste_word(u8)
   | send_perfect(spare: Spare)
   | send_unshared
   | choose_next
@@ -277,6 +285,7 @@ fn Game.take_step(edit self, step: Step) {
     :key(key) => @press([key])
     :letter(letter) => @type_in([letter])
     :word(choice) => @type_in(items[choice % items.size].word)
+    :paste_word(choice) => @paste(items[choice % items.size].word)
     :send_perfect(spare) => @send(letters(perfect_loads[@model.current] + "x".repeat(spare)))
     :send_unshared => @send(items.flat_map(item => copy item.word))
     :choose_next => @choose(:down)
@@ -338,6 +347,12 @@ test "every key does what it should on every screen, of the first move, a middle
   for letter in letters("aq") {
     var next = copy game
     next.type_in([letter])
+    next.expect_agreement()
+  }
+
+  for word in ["", "quilt"] {
+    var next = copy game
+    next.paste(letters(word))
     next.expect_agreement()
   }
 }
