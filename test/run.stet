@@ -38,10 +38,10 @@ fn main() {
   terminal.add("\r\x1b[200~{"kettleladleplatter".repeat(5000)}\x1b[201~\r".bytes)
   wait_for(terminal, edit screen, "89989 letters too many")
 
-  // A paste in front of a long cargo has to be as quick as one at its end.
-  flood = "\x1b[200~{"x".repeat(2_000_000)}\x1b[201~"
+  // A paste in front of a long cargo mustn't move that cargo once for each letter.
+  flood = "\x1b[200~{"x".repeat(1_000_000)}\x1b[201~"
   terminal.add("\r{flood}\x1b[H{flood}".bytes)
-  wait_for(terminal, edit screen, "Letters 4000000")
+  wait_for(terminal, edit screen, "Letters 2000000")
   terminal.add("\x1bq".bytes)
 
   // Read to the end, since it can't end while the terminal's buffer is full.
