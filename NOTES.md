@@ -1,10 +1,8 @@
 # Notes
 
 ## Open questions
-- SPEC.md doesn't say whether results outlast the program. Nothing is saved, and so every move is open from the start.
-- "Each result is compared with the shortest possible load" could mean its length or its letters. The length is always shown. The letters would spoil the puzzle, so they're shown on request, once a van has been sent.
-- Should quitting ask first? It doesn't, and every result is lost. Alt with a key counts as Esc and then that key, so while packing, Alt-Q quits at once and Alt-Backspace opens the menu. Ignoring Alt would instead drop an Esc that's followed very quickly by a key.
-- Should the receipt and the answer scroll? They show only the start of a van that's too wide: 23 letters at 80 columns, and 7 at 48. Every answer fits from 76 columns up, and its letters are always written out above the van. Left and Right could scroll them.
+- Should a window restore its cargoes if the file is deleted during play? The ticket has it write a cargo only if it has changed it since its last save. So the new file gets every best, but not the older cargoes.
+- Does Ctrl-U on an empty cargo count as a change? "Clearing is a change", so it does, and it can clear what another window saved for that move.
 
 ## Rules that must always hold
 1. An item counts as packed when all its letters appear in the cargo from left to right, and only then.
@@ -12,12 +10,20 @@
 3. The target is the true minimum: some load of that length packs everything, and no shorter one does.
 4. A thread never lies. It runs through cargo letters that spell its item, in order.
 5. The van never leaves anything behind, and never refuses a load that holds everything.
-6. My best result on a move is a load that I really sent, and it never gets worse.
-7. A receipt is only for a cargo that holds everything, and a shortest load is shown only after that move's van has left.
+6. My best result on a move is a load that I really sent, and it never gets worse. A saved best counts as sent only if it packs its move.
+7. A receipt is only for a cargo that holds everything, and a shortest load is shown only on request, from a receipt for that move.
 8. Each move keeps its cargo and its best result while another is being played.
+9. Once I've seen a receipt without "Not saved", every later start on that file shows a best at least that good, whatever crashed and whatever another window did.
+10. Every best that's shown packs its move, whatever the file says.
+11. A file that isn't a saved game is never changed.
+12. A crash at any moment leaves a file that opens, and loses only what was done since the last save.
+13. The file never holds a target or an answer, unless the player typed it.
+14. A failed save never stops play or holds back a van, and the next one that works includes all that was missed.
 
 ## Other rules
-- The cargo has no limit on its length. The van has a slot for each letter of the target, stretches past that, and scrolls when it outgrows the window. The receipt and the answer have no cursor, and show its start.
+- Every move is open from the start.
+- Quitting doesn't ask first. Alt with a key counts as Esc and then that key, so while packing, Alt-Q quits at once and Alt-Backspace opens the menu.
+- The cargo has no limit on its length. The van has a slot for each letter of the target, stretches past that, and scrolls when it outgrows the window. The receipt and the answer don't scroll, and show its start.
 - Capitals are typed as lower-case letters. Other characters are ignored, in a paste too.
 - Ctrl-A and Ctrl-E are Home and End while packing. Ctrl-H is Backspace, since some terminals send that for it.
 - If a word can be read in several ways, a sturdy item's thread takes each letter at its first chance. A fragile item's takes its longest unbroken beginning, and the last of those if there's a tie.
@@ -25,3 +31,11 @@
 - Going on from the last move opens the menu, which totals the best results once every move has one.
 - The van isn't drawn in a window under 48 columns or 17 rows. A message asks for a larger one, and the keys still work.
 - Under 80 columns, a line that doesn't fit ends in an ellipsis. That can hide the best result on the status line, or the last things on the curb.
+- A cargo counts as changed after any edit that adds or removes a letter, even if a later one undoes it. Moving the cursor isn't a change, and nor is sending the van, or Ctrl-R when the cargo is the best already.
+- Choosing a move in the menu isn't saved until the next save. Leaving from the menu saves the selected move as the current one.
+- A save waits 3 seconds for another window's to finish, and then counts as failed.
+- With no `--save`, XDG_STATE_HOME or HOME, or with a file in the way of the save's folder, a new game starts and its saves fail.
+- A folder, a pipe or a device isn't a saved game. Nor is a file with anything but the letters a to z in a cargo or a best.
+- A dropped best leaves the file at the next save. Several are listed as "move 2, move 5". A paste counts as a key for that notice.
+- A notice takes the place of the line under the title. One that needs a second row takes it from the van.
+- If the save on leaving fails, Ctrl-C still exits with 130, and a signal still ends the game by that signal.
