@@ -89,6 +89,21 @@ pub fn App.edit_cargo(edit self, change: Edit) {
   @screen = :packing
 }
 
+// Replaces the cargo with the move's best load, if it has one.
+pub fn App.recall_best(edit self) {
+  claim @current == old @current and @puzzle().trip == (old self).puzzle().trip
+  claim if @puzzle().trip.best is some(best) {
+    @screen is :packing and @puzzle().line.letters == best and @puzzle().line.cursor == best.size
+  } else {
+    identical(self, old self)
+  }
+
+  edit puzzle = @puzzles[@current]
+  best = puzzle.trip.best else return
+  puzzle.line = Line.new(best)
+  @screen = :packing
+}
+
 pub fn App.send_van(edit self) {
   claim @screen == if is_fully_packed((old self).puzzle()) { Screen.receipt } else { :refused }
   claim @current == old @current and @puzzle().line == (old self).puzzle().line

@@ -6,7 +6,11 @@ pub type Line { pub readonly letters: List<Letter> = [], pub readonly cursor: Si
 
 pub type Edit = insert(List<Letter>) | erase_left | erase_right | clear | left | right | home | end
 
-pub fn Line.new() -> Line { Line {} }
+pub fn Line.new(letters: [Letter] = []) -> Line {
+  claim result.letters == letters and result.cursor == letters.size
+
+  Line { letters, cursor: letters.size }
+}
 
 // What each edit does to the letters on either side of the cursor.
 pub spec fn is_edited(was: Line, change: Edit, now: Line) -> Bool {

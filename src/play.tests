@@ -21,6 +21,7 @@ table Key   | spellings: [Str] {
   backspace | ["\x7f", "\x08"]
   delete    | ["\x1b[3~"]
   clear     | ["\x15"]
+  recall    | ["\x12"]
   left      | ["\x1b[D", "\x1bOD"]
   right     | ["\x1b[C", "\x1bOC"]
   up        | ["\x1b[A", "\x1bOA"]
@@ -71,6 +72,10 @@ fn Model.press(edit self, key: Key) {
     }
     (:packing | :refused, :escape) => @screen = :overview
     (:packing | :refused, :up | :down | :question) => {}
+    (:packing | :refused, :recall) => if @pages[@current].best() is some(best) {
+      (@pages[@current].cargo, @pages[@current].cursor) = (best, best.size)
+      @screen = :packing
+    }
     (:packing | :refused, _) => {
       @pages[@current].change(key)
       @screen = :packing
@@ -176,6 +181,8 @@ fn Model.expect_screen(self, frame: Frame) {
   if frame.columns >= 80 and frame.rows >= 24 {
     shown = text.lines().map(line => line.words().list().join(" "))
     for line in @wanted_lines() { expect shown.has(line) }
+    can_recall = @screen is :packing | :refused and page.best() is not none
+    expect text.contains("restore best") == can_recall
   }
 }
 

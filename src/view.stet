@@ -74,6 +74,8 @@ fn packing_screen(edit app: App) {
   if ui.is_pressed(:enter, help: "send the van") { app.send_van() }
   if ui.is_pressed(:char('u'), mods: :ctrl, help: "clear") { app.edit_cargo(:clear) }
   if ui.is_pressed(:escape, help: "menu") { app.show_overview() }
+  has_best = app.puzzle().trip.best is not none
+  if has_best and ui.is_pressed(:char('r'), mods: :ctrl, help: "restore best") { app.recall_best() }
 }
 
 fn edit_for(event: Event) -> Edit? {

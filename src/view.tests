@@ -84,6 +84,18 @@ test "after the receipt, Enter goes on and Esc goes back to the same cargo" {
   expect screen_after("{sent}{escape}").contains("Packed 3 of 3   Letters 10")
 }
 
+test "Ctrl-R brings back the best load, with the cursor at its end" {
+  screen = screen_after("stablamep\r{escape}\x15lamp{home}\x12x")
+  expect screen.contains("│   s t a b l a m e p x  │") and screen.contains("Your best 9")
+  expect screen.contains("ctrl+r restore best")
+}
+
+test "with no best, Ctrl-R does nothing and isn't offered" {
+  keys = each("tab", "tab\r", "stablamep\r\rtab")
+  expect screen_after("{keys}\x12") == screen_after(keys)
+  expect not screen_after(keys).contains("restore")
+}
+
 test "any move can be chosen, and each keeps its cargo" {
   expect screen_after("{escape}{down.repeat(4)}\r").contains("□ vase fragile")
   expect screen_after("lamp{escape}{down}\rk{escape}{home}\r").contains("│   l a m p · ")
