@@ -3,6 +3,7 @@
 import ./line { Edit, Line, is_edited }
 import ./moves { Move }
 import ./packing { holds_all }
+import ./saved { SavedGame, SavedMove }
 import ./trip { Trip }
 
 // Each move keeps what was typed for it, so that the player can leave and come back.
@@ -10,8 +11,23 @@ pub type Puzzle { pub readonly move: Move, pub readonly trip: Trip, pub readonly
   // The ticks and threads are drawn for the move's items, and the van is judged by the trip's.
   claim @trip.items == @move.mira + @move.theo
 
-fn Puzzle.new(move: Move) -> Puzzle {
-  Puzzle { move, trip: Trip.new(move.items()), line: Line.new() }
+fn Puzzle.new(move: Move, kept: SavedMove) -> Puzzle {
+  claim result.move == move and is_resumed(result, kept)
+
+  var trip = Trip.new(move.items())
+  if kept.best is some(best) { _ = trip.send(best) }
+  Puzzle { move, trip, line: Line.new(kept.cargo) }
+}
+
+// The cargo comes back with the cursor at its end, and the best comes back only if it packs.
+spec fn is_resumed(puzzle: Puzzle, kept: SavedMove) -> Bool {
+  puzzle.line.letters == kept.cargo
+    and puzzle.line.cursor == kept.cargo.size
+    and if kept.best is some(best) and holds_all(best, puzzle.move.mira + puzzle.move.theo) {
+      puzzle.trip.best == kept.best
+    } else {
+      puzzle.trip.best is none
+    }
 }
 
 pub spec fn is_fully_packed(puzzle: Puzzle) -> Bool {
@@ -29,6 +45,8 @@ pub type App {
   pub readonly puzzles: List<Puzzle>,
   pub readonly current: Size = 0,
   pub readonly screen: Screen = :packing,
+  // The moves whose saved best doesn't pack, until the player has been told.
+  pub readonly dropped: List<Size> = [],
 } where current < puzzles.size
   // A receipt or an answer is only for a cargo that holds everything, and that has been counted.
   claim if @screen is :receipt | :answer {
@@ -70,13 +88,28 @@ spec fn keeps_best_honest(was: App, now: App) -> Bool {
   }
 }
 
-pub fn App.new() -> App {
-  claim result.current == 0 and result.screen is :packing
-  claim every puzzle in result.puzzles {
-    puzzle.trip.best is none and puzzle.line.letters.is_empty()
+pub fn App.new(game: SavedGame = SavedGame.new()) -> App {
+  claim result.current == game.current and result.screen is :packing
+  claim result.puzzles.size == game.moves.size and every number in 0..game.moves.size {
+    is_resumed(result.puzzles[number], game.moves[number])
+      and result.dropped.has(number)
+        == (game.moves[number].best is not none and result.puzzles[number].trip.best is none)
   }
 
-  App { puzzles: moves.all.map(move => Puzzle.new(move)) }
+  puzzles =
+    List.filled_by(game.moves.size, number => Puzzle.new(moves.all[number], game.moves[number]))
+  var dropped = List<Size>()
+  for number, kept in game.moves {
+    if kept.best is not none and puzzles[number].trip.best is none { dropped.push(number) }
+  }
+
+  App { puzzles, current: game.current, dropped }
+}
+
+pub fn App.dismiss_dropped(edit self) {
+  claim @dropped.is_empty() and identical(self, App { ..old self, dropped: @dropped })
+
+  @dropped.clear()
 }
 
 pub fn App.puzzle(self) -> read Puzzle { @puzzles[@current] }

@@ -23,6 +23,11 @@ pub fn show(edit app: App) {
   claim never uses Trip.answer except [answer_screen]
   claim never uses solver.shortest_load
 
+  ui.intercept_keys(_ => {
+    app.dismiss_dropped()
+    false  // The key still does what it usually does.
+  })
+
   ui.column(padding: (1, 0), () => {
     header(app)
     match app.screen {
@@ -49,7 +54,14 @@ fn header(app: App) {
     ui.label("One Van for Both Households", style: muted, align: :right, width: :fill)
   })
 
-  ui.separator()
+  // A notice takes the separator's row, so that the van stays put.
+  if notice(app) is some(message) { ui.text(message, style: bad) } else { ui.separator() }
+}
+
+fn notice(app: App) -> Text? {
+  if app.dropped.is_empty() { return none }
+  names = app.dropped.map(number => "move {number + 1}")
+  "Dropped a saved best that doesn't pack: {names.join(", ")}"
 }
 
 fn packing_screen(edit app: App) {

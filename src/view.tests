@@ -1,6 +1,8 @@
 // A Session runs the view with no terminal.
 import ./moves
+import ./packing { letters }
 import ./plain
+import ./saved { SavedGame, SavedMove }
 import ./solver { shortest_load }
 
 const left = "\x1b[D"
@@ -14,8 +16,8 @@ fn render(edit session: ui.Session, edit app: App) -> Text {
 }
 
 // Returns the text on the screen after these keys are typed.
-fn screen_after(keys: Str, size: (Int, Int) = (80, 24)) -> Text {
-  var app = App.new(), session = ui.Session.new(size)
+fn screen_after(keys: Str, size: (Int, Int) = (80, 24), game: SavedGame = SavedGame.new()) -> Text {
+  var app = App.new(game), session = ui.Session.new(size)
   session.send_keys(keys, uses_alt: false)
   render(edit session, edit app)
 }
@@ -189,4 +191,39 @@ test "the van stays put from packing to the receipt and the answer" {
 test "the van is drawn on every screen of the smallest window" {
   keys = each("stablamep", "stablamep\r", "stablamep\r?")
   expect screen_after(keys, (48, 17)).contains("▲ Mira")
+}
+
+test "a saved game opens on its current move, with each cursor at its cargo's end" {
+  var game = SavedGame.new()
+  game.current = 1
+  game.moves[0] = SavedMove { cargo: letters("lam"), best: letters("stablelamp") }
+  game.moves[1].cargo = letters("kettle")
+  expect screen_after("", game: game).contains("Packed 1 of 3   Letters 6   Target 11\n")
+  expect screen_after("r", game: game).contains("│   k e t t l e r · ")
+  expect screen_after(escape, game: game).contains("The first trip           9    10 +1")
+  expect screen_after("{escape}{home}\rp", game: game).contains("│   l a m p · ")
+  expect not screen_after("{escape}{home}\r?", game: game).contains("A shortest load")
+  expect not screen_after("", game: game).contains("Dropped")
+}
+
+test "a saved best that doesn't pack is dropped, with a notice until any key is pressed" {
+  var game = SavedGame.new()
+  game.moves[0].best = letters("stablamep")
+  game.moves[4].best = letters(each("chervatsete", "stablamep", ""))
+  expect screen_after("", game: game).contains("Dropped a saved best that doesn't pack: move 5\n")
+  key = each("a", "7", "?", "\r", "\t", "\x12", escape, down, "\x1b[200~lamp\x1b[201~")
+  screen = screen_after(key, game: game)
+  game.moves[4].best = none
+  expect screen == screen_after(key, game: game)
+}
+
+test "the notice lists every dropped best, and hides nothing at 80 by 24" {
+  var game = SavedGame.new()
+  game.current = each(0, 11)
+  for edit move in game.moves { move.best = letters("z") }
+  screen = screen_after("", game: game)
+  names = List.filled_by(12, number => "move {number + 1}").join(", ")
+  expect screen.words().list().join(" ").contains("doesn't pack: {names} ")
+  expect screen.count("□") == moves.all[game.current].items().size
+  expect ["▲ Mira", "▼ Theo", "Letters 0", "escape menu"].all(part => screen.contains(part))
 }
