@@ -30,7 +30,7 @@
 - A result still counts if a shortest load was shown first.
 - Going on from the last move opens the menu, which totals the best results once every move has one.
 - The van isn't drawn in a window under 48 columns or 17 rows. A message asks for a larger one, and the keys still work.
-- Under 80 columns, a line that doesn't fit ends in an ellipsis. That can hide the best result on the status line, or the last things on the curb.
+- Under 80 columns, a line that doesn't fit ends in an ellipsis. That can hide the best result on the status line, the last things on the curb, or Ctrl-R on the help line.
 - A cargo counts as changed after any edit that adds or removes a letter, even if a later one undoes it. Moving the cursor isn't a change, and nor is sending the van, or Ctrl-R when the cargo is the best already.
 - Choosing a move in the menu isn't saved until the next save. Leaving from the menu saves the selected move as the current one.
 - A save waits 3 seconds for another window's to finish, and then counts as failed.

@@ -37,7 +37,14 @@ pub fn show(edit app: App) {
       :overview => overview.show(edit app)
     }
 
-    ui.key_help()
+    help()
+  })
+}
+
+// Where there may be a van, the help is cut short so that it doesn't wrap into the van's rows.
+fn help() {
+  ui.with_size(height: :fit, (columns, _) => {
+    ui.column(height: if columns >= diagram.min_columns { :at_most(1) } else { :fit }, ui.key_help)
   })
 }
 

@@ -193,6 +193,11 @@ test "the van is drawn on every screen of the smallest window" {
   expect screen_after(keys, (48, 17)).contains("▲ Mira")
 }
 
+test "offering Ctrl-R takes no row from the van in the smallest window" {
+  screen = screen_after("stablamep\r{escape}", (48, 17))
+  expect screen.contains("▲ Mira") and screen.contains("escape menu")
+}
+
 test "a saved game opens on its current move, with each cursor at its cargo's end" {
   var game = SavedGame.new()
   game.current = 1
