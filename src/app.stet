@@ -2,8 +2,9 @@
 // the screen.
 import ./line { Edit, Line, is_edited }
 import ./moves { Move }
-import ./packing { holds_all }
+import ./packing { Letter, holds_all }
 import ./saved { SavedGame, SavedMove }
+import ./solver
 import ./trip { Trip }
 
 // Each move keeps what was typed for it, so that the player can leave and come back.
@@ -47,6 +48,8 @@ pub type App {
   pub readonly screen: Screen = :packing,
   // The moves whose saved best doesn't pack, until the player has been told.
   pub readonly dropped: List<Size> = [],
+  // The moves whose cargo this window has changed since it started or last saved.
+  pub readonly changed: Set<Size> = Set(),
 } where current < puzzles.size
   // A receipt or an answer is only for a cargo that holds everything, and that has been counted.
   claim if @screen is :receipt | :answer {
@@ -117,8 +120,16 @@ pub fn App.puzzle(self) -> read Puzzle { @puzzles[@current] }
 pub fn App.edit_cargo(edit self, change: Edit) {
   claim @screen is :packing and @current == old @current
   claim is_edited((old self).puzzle().line, change, @puzzle().line)
+  claim @changed.has(@current)
+    == ((old @changed).has(@current)
+      or change is :clear
+      or @puzzle().line.letters != (old self).puzzle().line.letters)
 
-  @puzzles[@current].line.apply(change)
+  // No edit replaces letters, so the size tells whether they've changed, with no copy to compare.
+  edit line = @puzzles[@current].line
+  size_before = line.letters.size
+  line.apply(change)
+  if change is :clear or line.letters.size != size_before { @changed.add(@current) }
   @screen = :packing
 }
 
@@ -131,8 +142,12 @@ pub fn App.recall_best(edit self) {
     identical(self, old self)
   }
 
+  claim @changed.has(@current)
+    == ((old @changed).has(@current) or @puzzle().line.letters != (old self).puzzle().line.letters)
+
   edit puzzle = @puzzles[@current]
   best = puzzle.trip.best else return
+  if best != puzzle.line.letters { @changed.add(@current) }
   puzzle.line = Line.new(best)
   @screen = :packing
 }
@@ -185,4 +200,51 @@ pub fn App.next_move(edit self) {
   if @current + 1 == @puzzles.size { return @show_overview() }
   @current += 1
   @screen = :packing
+}
+
+// Returns what to save, given what the file holds now, which may be another window's work.
+pub fn App.merged_into(self, file: SavedGame) -> SavedGame {
+  require file.moves.size == @puzzles.size
+  claim never uses Trip.answer
+  claim never uses solver.shortest_load
+  claim is_merged(self, file, result)
+
+  merged = List.filled_by(@puzzles.size, number => {
+    (puzzle, kept) = (@puzzles[number], file.moves[number])
+    SavedMove {
+      cargo: if @changed.has(number) { puzzle.line.letters } else { kept.cargo },
+      best: best_to_keep(puzzle.trip, kept.best),
+    }
+  })
+
+  SavedGame { moves: merged, current: @current }
+}
+
+fn best_to_keep(trip: Trip, in_file: List<Letter>?) -> List<Letter>? {
+  claim is_best_kept(trip, in_file, result)
+
+  theirs = in_file else return trip.best
+  is_beaten = trip.best is some(ours) and ours.size < theirs.size
+  if is_beaten or not trip.left_behind(theirs).is_empty() { trip.best } else { in_file }
+}
+
+// The rules for two windows on one file.
+pub spec fn is_merged(app: App, was: SavedGame, now: SavedGame) -> Bool {
+  now.current == app.current
+    and was.moves.size == app.puzzles.size
+    and now.moves.size == app.puzzles.size
+    and every number in 0..app.puzzles.size {
+      (puzzle, earlier, later) = (app.puzzles[number], was.moves[number], now.moves[number])
+      later.cargo == (if app.changed.has(number) { puzzle.line.letters } else { earlier.cargo })
+        and is_best_kept(puzzle.trip, earlier.best, later.best)
+    }
+}
+
+// The file's best stays if it packs, unless the window's is shorter.
+spec fn is_best_kept(trip: Trip, earlier: List<Letter>?, later: List<Letter>?) -> Bool {
+  stays = earlier is some(theirs)
+    and holds_all(theirs, trip.items)
+    and if trip.best is some(ours) { theirs.size <= ours.size }
+
+  later == if stays { earlier } else { trip.best }
 }
