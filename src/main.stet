@@ -1,16 +1,23 @@
-// one-van
+// one-van [--save FILE]
 //
-// Runs the puzzle on the terminal until the player quits.
+// Runs the puzzle on the terminal until the player quits, and keeps the game between sittings.
 import cli
 import io
 import screen_io { ScreenIo }
+import system
 import terminal
 import extra/term_ui as ui
 import ./app { App }
+import ./save_file { NotASavedGame, SaveFile }
+import ./saved { SavedGame }
 import ./view
 
 // A letter-packing puzzle: type the shortest line that holds everyone's furniture.
-data Options is cli.Cli {}
+data Options {
+  save: cli.File?,  // keep the game in this file
+}
+
+Options is cli.Cli { save as "--save FILE" }
 
 // How long the program has to finish after a signal such as SIGTERM.
 const time_to_stop = 5s
@@ -18,28 +25,55 @@ const time_to_stop = 5s
 // No key uses Alt, so Esc and a quick letter are two keys.
 const screen_options = ui.Options { uses_mouse: false, uses_alt: false }
 
-// Takes over the terminal, runs the view until it ends, and then puts the terminal back.
-fn run_on_screen(edit app: App) -> ui.Ending {
-  (ending, received) = terminal.full_screen(time_to_stop, screen => with ScreenIo = screen.io() {
-    ui.run(edit app, screen_options, (edit draft, edit provider) => with ui.View = edit provider {
-      view.show(edit draft)
+// Takes over the terminal, runs the view until it ends, saves, and then puts the terminal back.
+// Returns the exit code.
+fn run_on_screen(edit app: App, place: SaveFile?) -> u8 {
+  (code, received) = terminal.full_screen(time_to_stop, screen => with ScreenIo = screen.io() {
+    ending = ui.run(edit app, screen_options, (edit draft, edit provider) => {
+      with ui.View = edit provider { view.show(edit draft) }
     })
+
+    // Until the terminal is put back, a second Ctrl-C is only a key, and can't cut this short.
+    is_saved = as_cleanup(() => save_on_leaving(app, place))
+    exit_code(ending, is_saved)
   })
 
   // If a signal stopped the program, it exits by that signal once main has returned.
   if received is some(signal) { Signals.exit_with_signal(signal) }
-  ending
+  code
+}
+
+table exit_code(ending: ui.Ending, is_saved: Bool) -> u8 {
+  :quit        | true  => 0
+  :quit        | false => 1
+  :interrupted | _     => 130  // as a shell reports Ctrl-C
+}
+
+// Returns whether the game was saved, and says so on standard error if it wasn't.
+fn save_on_leaving(app: App, place: SaveFile?) -> Bool {
+  reason = system.unquoted_line(save_file.save(app, place) else return true)
+  if place is some(file) {
+    Log.line("one-van: {file.path}: Not saved: {reason}")
+  } else {
+    Log.line("one-van: Not saved: {reason}")
+  }
+
+  false
 }
 
 fn main() -> u8 {
-  _ = cli.read<Options>("one-van") catch e { return cli.report(e) }
-  var app = App.new()
-  ending = run_on_screen(edit app) catch e {
-    return io.report(1, "one-van: can't use the terminal: {e}")
+  options = cli.read<Options>("one-van") catch e { return cli.report(e) }
+  place = save_file.find(options.save)
+  var game = SavedGame.new()
+  if place is some(file) {
+    game = file.load() catch e {
+      return match e {
+        NotASavedGame(_) => io.report(1, "one-van: {file.path}: it isn't a saved game")
+        io.Error(error) => io.report(1, "one-van: {error}")
+      }
+    }
   }
 
-  match ending {
-    :quit => 0
-    :interrupted => 130  // as a shell reports Ctrl-C
-  }
+  var app = App.new(game)
+  run_on_screen(edit app, place) catch e { io.report(1, "one-van: can't use the terminal: {e}") }
 }

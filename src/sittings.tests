@@ -1,0 +1,153 @@
+// Runs the real main in windows of 80 by 24 on a simulated machine, from one sitting to the next.
+import extra/tui
+import server/scenarios { HostProcess, read_file, start_command, write_file }
+import ./main
+
+const usual_file = "/home/mira/.local/state/one-van/save"
+const down = "\x1b[B"
+const escape = "\x1b"
+const ctrl_c = "\x03"
+const ctrl_r = "\x12"
+const ctrl_u = "\x15"
+const quit = "\x1bq"  // from the packing screen
+
+fn on_machine(settings: [Str] = ["HOME=/home/mira"], scene: fn()) {
+  scenarios.run(main.main, autostart: false, settings: settings, scene)
+}
+
+fn open(arguments: Str = "") -> HostProcess {
+  window = start_command(arguments, has_terminal: true)
+  scenarios.wait(1s)
+  window
+}
+
+fn screen(window: HostProcess) -> Text {
+  var pane = tui.Pane.new(80, 24, 0)
+  _ = pane.push(window.terminal_output().bytes)
+  pane.frame(0).text()
+}
+
+// Returns the screen after these keys.
+fn press(window: HostProcess, keys: Str) -> Text {
+  window.type_text(keys)
+  scenarios.wait(1s)
+  screen(window)
+}
+
+// Returns the exit code.
+fn leave(window: HostProcess, keys: Str) -> Int? {
+  window.type_text(keys)
+  window.wait_for_exit(5s)
+}
+
+// The lines of a saved game's file, between its first and its last.
+fn file_of(lines: [Str]) -> Text { "One Van saved game\n{lines.join("\n")}\nend\n" }
+
+test "case 1: the game comes back as it was left" with scenarios {
+  on_machine(() => {
+    expect leave(open(), "stablamep\r\rkettle{ctrl_c}") == 130
+    expect read_file(usual_file)
+      == file_of(["current 2", "cargo 1 stablamep", "best 1 stablamep", "cargo 2 kettle"])
+
+    window = open()
+    expect screen(window).contains("2/12  Two kitchens")
+    expect screen(window).contains("Packed 1 of 3   Letters 6   Target 11\n")
+    expect press(window, "r").contains("│   k e t t l e r · ")
+    menu = press(window, escape)
+    expect menu.contains(" 1  The first trip           9     9 ★")
+    expect menu.contains("1 of 12 moves made, 1 of them perfect.")
+  })
+}
+
+test "case 3: Ctrl-R brings back a best from an earlier sitting" with scenarios {
+  on_machine(() => {
+    first = open()
+    expect press(first, "tab{ctrl_r}").contains("│   t a b · ")
+    expect leave(first, "{ctrl_u}stablamep\r{escape}{ctrl_u}stablelamp\r{escape}{quit}") == 0
+
+    second = open()
+    expect screen(second).contains("│   s t a b l e l a m p  │")
+    expect screen(second).contains("Your best 9")
+    expect press(second, ctrl_r).contains("│   s t a b l a m e p  │")
+    expect press(second, "x").contains("│   s t a b l a m e p x  │")
+    expect screen(second).contains("Your best 9")
+  })
+}
+
+test "case 4: two windows keep each other's work" with scenarios {
+  on_machine(() => {
+    (a, b) = (open(), open())
+    expect leave(a, "stablamep\r\rkettle{quit}") == 0
+    expect press(b, "stablelamp\r").contains("Your best 10")
+    expect leave(b, ctrl_c) == 130
+
+    window = open()
+    expect screen(window).contains("1/12") and screen(window).contains("Your best 9")
+    expect screen(window).contains("│   s t a b l e l a m p  │")
+    expect press(window, "{escape}{down}\r").contains("│   k e t t l e · ")
+  })
+}
+
+test "case 5: a best that was changed in the file is dropped, and nothing else" with scenarios {
+  on_machine(() => {
+    expect leave(open(), "stablamep\r\r{escape}{down.repeat(3)}\rchervasete\r{ctrl_c}") == 130
+    honest = read_file(usual_file) else panic("it wasn't saved")
+    write_file(usual_file, honest.replace("best 5 chervasete", "best 5 chervatsete"))
+
+    window = open()
+    expect screen(window).contains("Dropped a saved best that doesn't pack: move 5\n")
+    expect screen(window).contains("│   c h e r v a s e t e  │")
+    expect not screen(window).contains("Your best")
+    expect press(window, escape).contains(" 1  The first trip           9     9 ★")
+    expect leave(window, "q") == 0
+    expect read_file(usual_file) == honest.replace("best 5 chervasete\n", "")
+  })
+}
+
+test "case 6: a file that isn't a saved game is refused, and left alone" with scenarios {
+  on_machine(() => {
+    write_file("list.txt", "milk, eggs\n")
+    window = open("--save list.txt")
+    expect window.exit_code() == 1 and read_file("list.txt") == "milk, eggs\n"
+    expect window.terminal_output().lines() == ["one-van: list.txt: it isn't a saved game"]
+  })
+}
+
+test "a file that can't be read is refused" with scenarios {
+  on_machine(() => {
+    write_file("game", file_of(["current 1"]))
+    scenarios.main_host().edit_disk(disk => disk.denied = ["game"])
+    window = open("--save game")
+    expect window.exit_code() == 1
+    expect window.terminal_output().lines() == ["one-van: \"game\": access is denied"]
+  })
+}
+
+test "the game is kept under XDG_STATE_HOME, unless that's empty" with scenarios {
+  (state, file) = each(("/state", "/state/one-van/save"), ("", usual_file))
+  on_machine(["HOME=/home/mira", "XDG_STATE_HOME={state}"], () => {
+    if each(false, true) { write_file(file, "") }
+    expect leave(open(), "lamp{ctrl_c}") == 130
+    expect read_file(file) == file_of(["current 1", "cargo 1 lamp"])
+  })
+}
+
+test "a signal or the end of the input saves the game" with scenarios {
+  on_machine(() => {
+    window = open()
+    _ = press(window, "lamp")
+    if each(false, true) { window.close_input() } else { window.signal(each(:term, :hup, :int)) }
+    expect window.wait_for_exit(5s) is not none
+    expect read_file(usual_file) == file_of(["current 1", "cargo 1 lamp"])
+  })
+}
+
+test "with nowhere to save, the game is played, and leaving says that it's lost" with scenarios {
+  on_machine(["HOME="], () => {
+    window = open()
+    expect press(window, "stablamep\r").contains("A perfect load!")
+    (keys, code) = each(("\r{quit}", 1), (copy ctrl_c, 130))
+    expect leave(window, keys) == code
+    expect window.stderr().contains("one-van: Not saved: neither XDG_STATE_HOME nor HOME is set")
+  })
+}
