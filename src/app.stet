@@ -42,6 +42,9 @@ pub type Screen =
   | answer    // Shows a shortest load.
   | overview  // Lists the moves, with the current one selected.
 
+// How the latest save went, unless another is due before the next screen is drawn.
+pub type Saving = done | due | failed(reason: Text)
+
 pub type App {
   pub readonly puzzles: List<Puzzle>,
   pub readonly current: Size = 0,
@@ -50,6 +53,7 @@ pub type App {
   pub readonly dropped: List<Size> = [],
   // The moves whose cargo this window has changed since it started or last saved.
   pub readonly changed: Set<Size> = Set(),
+  pub readonly saving: Saving = :done,
 } where current < puzzles.size
   // A receipt or an answer is only for a cargo that holds everything, and that has been counted.
   claim if @screen is :receipt | :answer {
@@ -66,6 +70,11 @@ pub type App {
     if @screen is :receipt | :answer {
       (old @screen is :receipt | :answer) and @current == old @current and @puzzles == old @puzzles
     }
+  }
+  // Only a save can meet the need for one, clear its notice, or make a change count as saved.
+  claim every method except [record_save] {
+    (@saving is :due or @saving == old @saving)
+      and every number in old @changed { @changed.has(number) }
   }
 
 // Whatever is done to one move, every other keeps its cargo, its cursor and its best result.
@@ -155,10 +164,12 @@ pub fn App.recall_best(edit self) {
 pub fn App.send_van(edit self) {
   claim @screen == if is_fully_packed((old self).puzzle()) { Screen.receipt } else { :refused }
   claim @current == old @current and @puzzle().line == (old self).puzzle().line
+  claim @saving == if @screen is :receipt { Saving.due } else { old @saving }
 
   edit puzzle = @puzzles[@current]
   has_left = puzzle.trip.send(puzzle.line.letters)
   @screen = if has_left { :receipt } else { :refused }
+  if has_left { @saving = :due }
 }
 
 pub fn App.show_answer(edit self) {
@@ -176,8 +187,10 @@ pub fn App.resume_packing(edit self) {
 
 pub fn App.show_overview(edit self) {
   claim @screen is :overview and @current == old @current and @puzzles == old @puzzles
+  claim @saving is :due
 
   @screen = :overview
+  @saving = :due
 }
 
 // Moves are chosen in the overview. Any other screen would be about the move that was left.
@@ -190,7 +203,7 @@ pub fn App.select(edit self, number: Size) {
 }
 
 pub fn App.next_move(edit self) {
-  claim @puzzles == old @puzzles
+  claim @puzzles == old @puzzles and @saving is :due
   claim if old @current + 1 < @puzzles.size {
     @current == old @current + 1 and @screen is :packing
   } else {
@@ -200,6 +213,23 @@ pub fn App.next_move(edit self) {
   if @current + 1 == @puzzles.size { return @show_overview() }
   @current += 1
   @screen = :packing
+  @saving = :due
+}
+
+// After a failure, the changes are kept for the next save.
+pub fn App.record_save(edit self, failure: Text?) {
+  claim identical(self, App { ..old self, changed: @changed, saving: @saving })
+  claim if failure is some(reason) {
+    @saving == :failed(reason) and @changed == old @changed
+  } else {
+    @saving is :done and @changed.is_empty()
+  }
+
+  if failure is some(reason) {
+    @saving = :failed(reason)
+  } else {
+    (@saving, @changed) = (:done, Set())
+  }
 }
 
 // Returns what to save, given what the file holds now, which may be another window's work.

@@ -25,12 +25,18 @@ const time_to_stop = 5s
 // No key uses Alt, so Esc and a quick letter are two keys.
 const screen_options = ui.Options { uses_mouse: false, uses_alt: false }
 
+// The view runs again after each key, so what that key led to is saved before it's drawn.
+fn save_and_show(edit app: App, place: SaveFile?) {
+  if app.saving is :due { app.record_save(save_file.save(app, place)) }
+  view.show(edit app)
+}
+
 // Takes over the terminal, runs the view until it ends, saves, and then puts the terminal back.
 // Returns the exit code.
 fn run_on_screen(edit app: App, place: SaveFile?) -> u8 {
   (code, received) = terminal.full_screen(time_to_stop, screen => with ScreenIo = screen.io() {
     ending = ui.run(edit app, screen_options, (edit draft, edit provider) => {
-      with ui.View = edit provider { view.show(edit draft) }
+      with ui.View = edit provider { save_and_show(edit draft, place) }
     })
 
     // Until the terminal is put back, a second Ctrl-C is only a key, and can't cut this short.

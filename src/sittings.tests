@@ -1,6 +1,8 @@
 // Runs the real main in windows of 80 by 24 on a simulated machine, from one sitting to the next.
 import extra/tui
-import server/scenarios { HostProcess, read_file, start_command, write_file }
+import server/scenarios {
+  HostProcess, read_file, remove_file, set_disk_fault, start_command, write_file,
+}
 import ./main
 
 const usual_file = "/home/mira/.local/state/one-van/save"
@@ -40,6 +42,11 @@ fn leave(window: HostProcess, keys: Str) -> Int? {
   window.wait_for_exit(5s)
 }
 
+fn kill(window: HostProcess) {
+  window.signal(:kill)
+  expect window.wait_for_exit(1s) is not none
+}
+
 // The lines of a saved game's file, between its first and its last.
 fn file_of(lines: [Str]) -> Text { "One Van saved game\n{lines.join("\n")}\nend\n" }
 
@@ -56,6 +63,22 @@ test "case 1: the game comes back as it was left" with scenarios {
     menu = press(window, escape)
     expect menu.contains(" 1  The first trip           9     9 ★")
     expect menu.contains("1 of 12 moves made, 1 of them perfect.")
+  })
+}
+
+test "case 2: a van that has left survives a kill, and its answer isn't kept" with scenarios {
+  on_machine(() => {
+    first = open()
+    expect press(first, "stablelamp\r?").contains("A shortest load  lstablemp")
+    kill(first)
+    expect read_file(usual_file)
+      == file_of(["current 1", "cargo 1 stablelamp", "best 1 stablelamp"])
+
+    second = open()
+    packing = screen(second)
+    expect packing.contains("│   s t a b l e l a m p  │") and packing.contains("Your best 10")
+    expect packing.contains("send the van") and press(second, "?") == packing
+    expect press(second, escape).contains(" 1  The first trip           9    10 +1")
   })
 }
 
@@ -113,6 +136,85 @@ test "case 6: a file that isn't a saved game is refused, and left alone" with sc
   })
 }
 
+test "case 6: --save makes its folders, and leaves the usual file alone" with scenarios {
+  on_machine(() => {
+    window = open("--save new/folder/theo")
+    expect screen(window).contains("Letters 0") and read_file("new/folder/theo") is none
+    expect not press(window, "stablamep\r").contains("Not saved")
+    expect read_file("new/folder/theo") is not none and read_file(usual_file) is none
+  })
+}
+
+test "case 7: a bad file that turns up is a failed save, until it's gone" with scenarios {
+  on_machine(() => {
+    first = open("--save game")
+    write_file("game", "milk, eggs\n")
+    expect press(first, "stablamep\r").contains("A perfect load!")
+    expect screen(first).contains("Not saved: the file isn't a saved game\n")
+    expect press(first, "\r").contains("2/12") and screen(first).contains("Not saved:")
+    expect read_file("game") == "milk, eggs\n"
+    remove_file("game")
+    expect not press(first, escape).contains("Not saved")
+    kill(first)
+
+    second = open("--save game")
+    expect screen(second).contains("2/12")
+    expect press(second, escape).contains(" 1  The first trip           9     9 ★")
+    expect press(second, "\x1b[A\r").contains("│   s t a b l a m e p  │")
+  })
+}
+
+test "a full disk is shown on every screen, until a save includes all that was missed"
+    with scenarios {
+  on_machine(() => {
+    window = open()
+    _ = press(window, "lam{escape}")
+    set_disk_fault(:full)
+    for keys in ["\rpstable\r", "?", "\r", "kettle\r", escape] {
+      expect press(window, keys).contains("Not saved: the disk is full\n")
+    }
+
+    expect read_file(usual_file) == file_of(["current 1", "cargo 1 lam"])
+    set_disk_fault(:ok)
+    expect press(window, "\r").contains("Not saved:")
+    expect not press(window, escape).contains("Not saved")
+    expect read_file(usual_file)
+      == file_of(["current 2", "cargo 1 lampstable", "best 1 lampstable", "cargo 2 kettle"])
+  })
+}
+
+test "typing, a refused van and moving about the menu save nothing" with scenarios {
+  on_machine(() => {
+    window = open()
+    _ = press(window, "lamp\r")
+    expect read_file(usual_file) is none
+    _ = press(window, "{escape}{down}\rkettle")
+    expect read_file(usual_file) == file_of(["current 1", "cargo 1 lamp"])
+  })
+}
+
+test "going on is saved, from the last move too" with scenarios {
+  on_machine(() => {
+    (number, load, next) = each((1, "stablamep", 2), (12, "blafernscakettle", 12))
+    write_file(usual_file, file_of(["current {number}"]))
+    window = open()
+    _ = press(window, "{load}\r")
+    remove_file(usual_file)
+    _ = press(window, "\r")
+    expect read_file(usual_file) == file_of(["current {next}", "best {number} {load}"])
+  })
+}
+
+test "a cargo that's been saved isn't written again over another window's" with scenarios {
+  on_machine(() => {
+    (a, b) = (open(), open())
+    _ = press(a, "lamp{escape}")
+    expect leave(b, "table{quit}") == 0
+    expect press(a, "\r").contains("│   l a m p · ") and leave(a, quit) == 0
+    expect read_file(usual_file) == file_of(["current 1", "cargo 1 table"])
+  })
+}
+
 test "a file that can't be read is refused" with scenarios {
   on_machine(() => {
     write_file("game", file_of(["current 1"]))
@@ -146,6 +248,7 @@ test "with nowhere to save, the game is played, and leaving says that it's lost"
   on_machine(["HOME="], () => {
     window = open()
     expect press(window, "stablamep\r").contains("A perfect load!")
+    expect screen(window).contains("Not saved: neither XDG_STATE_HOME nor HOME is set\n")
     (keys, code) = each(("\r{quit}", 1), (copy ctrl_c, 130))
     expect leave(window, keys) == code
     expect window.stderr().contains("one-van: Not saved: neither XDG_STATE_HOME nor HOME is set")
