@@ -1,9 +1,13 @@
 // Runs the real main in windows of 80 by 24 on a simulated machine, from one sitting to the next.
+import sim
+import tasks
 import extra/tui
 import server/scenarios {
   HostProcess, read_file, remove_file, set_disk_fault, start_command, write_file,
 }
 import ./main
+import ./packing { letters }
+import ./saved { SavedGame, SavedMove }
 
 const usual_file = "/home/mira/.local/state/one-van/save"
 const down = "\x1b[B"
@@ -252,5 +256,91 @@ test "with nowhere to save, the game is played, and leaving says that it's lost"
     (keys, code) = each(("\r{quit}", 1), (copy ctrl_c, 130))
     expect leave(window, keys) == code
     expect window.stderr().contains("one-van: Not saved: neither XDG_STATE_HOME nor HOME is set")
+  })
+}
+
+test "a receipt waits for its save, and a signal meanwhile loses nothing" with scenarios {
+  on_machine(() => {
+    window = open()
+    _ = press(window, "stablamep")
+    set_disk_fault(:slow(800ms))
+    expect not press(window, "\r").contains("A perfect load!")
+    if each(false, true) {
+      window.signal(:term)
+      expect window.wait_for_exit(10s) is not none
+    } else {
+      expect scenarios.becomes_true(10s, () => screen(window).contains("A perfect load!"))
+    }
+
+    expect read_file(usual_file) == file_of(["current 1", "cargo 1 stablamep", "best 1 stablamep"])
+  })
+}
+
+// Sends the load, and returns whether its receipt was seen with no notice.
+fn is_promised(window: HostProcess, load: Str) -> Bool {
+  window.type_text("{ctrl_u}{load}\r")
+  scenarios.wait(5s)
+  shown = screen(window)
+  shown.contains("Shortest possible") and not shown.contains("Not saved")
+}
+
+// What a start would find after a power cut. Starting a window for each fault would be much slower.
+fn game_after_power_loss() -> SavedGame {
+  scenarios.power_loss()
+  saved.parse(read_file(usual_file) else "") else panic("the file doesn't open")
+}
+
+test "whatever fails, a save is all or nothing, and a receipt's promise is kept" with scenarios {
+  on_machine(() => {
+    earlier = each("", file_of(["current 1", "best 1 stablelamp", "cargo 2 kettle"]))
+    if not earlier.is_empty() { write_file(usual_file, earlier) }
+    before = saved.parse(earlier) else panic("that's a saved game")
+    var after = copy before
+    after.moves[0] = SavedMove { cargo: letters("stablamep"), best: letters("stablamep") }
+
+    window = open()
+    promised = simulate(() => is_promised(window, "stablamep"))
+    found = game_after_power_loss()
+    expect found == after or (found == before and not promised)
+  })
+}
+
+test "whatever fails, windows that save at once keep each other's bests" with scenarios {
+  on_machine(() => {
+    windows = [open(), open()]
+    loads = ["stablamep", "stablelamp"]
+    promised = simulate(() => tasks.map_index(2, at => is_promised(windows[at], loads[at])))
+    best = game_after_power_loss().moves[0].best
+    for at, load in loads {
+      if promised[at] { expect best is some(kept) and kept.size <= load.size }
+    }
+  })
+}
+
+test "a window that's stuck in its save holds back no van, and nothing is lost" with scenarios {
+  on_machine(() => {
+    stuck = open()
+    operation = each(1..=60)
+    (_, meanwhile) = sim.pause_at_file_operation(
+      operation,
+      1m,
+      () => {
+        stuck.type_text("stablelamp\r")
+        scenarios.wait(10s)  // The pause ends when this does.
+      },
+      _ => {
+        window = open()
+        promised = is_promised(window, "stablamep")
+        expect screen(window).contains("A perfect load!")
+        (window, promised)
+      },
+    )
+
+    if operation == 60 { expect meanwhile is none }  // So no operation was left out.
+    some((other, was_saved)) = meanwhile else return
+    expect leave(stuck, "\rkettle{quit}") == 0
+    if not was_saved { expect not press(other, "\r").contains("Not saved") }
+    game = game_after_power_loss()
+    expect game.moves[0].best == letters("stablamep") and game.moves[1].cargo == letters("kettle")
   })
 }
