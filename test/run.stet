@@ -15,7 +15,8 @@ fn wait_for(terminal: net.Conn, edit screen: tui.Pane, text: Str) {
   }
 }
 
-fn main() {
+// Each run starts in an empty folder, and its windows share the saved game that's made there.
+fn open_window() -> (exec.Child, net.ConnId) {
   program = settings.program("PROGRAM") else panic("PROGRAM isn't set")
   options = exec.Start {
     input: :terminal,
@@ -27,10 +28,25 @@ fn main() {
   }
 
   :started(child) = exec.start(program, options) else panic("it didn't start")
-  terminal = Exec.stream(child, :input) else panic("it has no terminal")
+  (child, Exec.stream(child, :input) else panic("it has no terminal"))
+}
+
+// The ticket's case 8, in which the terminal is closed on a cargo of a million letters.
+fn close_the_terminal() {
+  (child, terminal) = open_window()
   var screen = tui.Pane.new(80, 24, 0)
   wait_for(terminal, edit screen, "Target 9")
-  terminal.add("stablamep".bytes)
+  terminal.add("\x1b[200~{"z".repeat(1_000_000)}\x1b[201~lamp".bytes)
+  wait_for(terminal, edit screen, "Letters 1000004")
+  Net.close(terminal)
+  if exec.wait_for_end(child) is not :killed(_) { panic("it didn't end by the hangup") }
+}
+
+fn play_on() {
+  (child, terminal) = open_window()
+  var screen = tui.Pane.new(80, 24, 0)
+  wait_for(terminal, edit screen, "Packed 1 of 3   Letters 1000004   Target 9")
+  terminal.add("\x15stablamep".bytes)
   wait_for(terminal, edit screen, "Packed 3 of 3")
   terminal.add("\r".bytes)
   wait_for(terminal, edit screen, "A perfect load!")
@@ -48,4 +64,9 @@ fn main() {
   // Read to the end, since it can't end while the terminal's buffer is full.
   while tasks.limit_waits(10s, () => terminal.next()) is not none {}
   if not exec.wait_for_end(child) is :exited(0) { panic("it didn't end cleanly") }
+}
+
+fn main() {
+  close_the_terminal()
+  play_on()
 }
