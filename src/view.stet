@@ -23,10 +23,13 @@ pub fn show(edit app: App) {
   claim never uses Trip.answer except [answer_screen]
   claim never uses solver.shortest_load
 
-  ui.intercept_keys(_ => {
-    app.dismiss_dropped()
-    false  // The key still does what it usually does.
-  })
+  // Intercepting costs each key another pass of the view, so it's only done while it's needed.
+  if not app.dropped.is_empty() {
+    ui.intercept_keys(_ => {
+      app.dismiss_dropped()
+      false  // The key still does what it usually does.
+    })
+  }
 
   ui.column(padding: (1, 0), () => {
     header(app)
