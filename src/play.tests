@@ -7,6 +7,7 @@ import ./moves
 import ./packing { Item, Letter, letters, spelled }
 import ./picture { expect_truthful }
 import ./plain
+import ./saved
 import ./view
 
 // One for each move. moves.tests confirms their lengths.
@@ -34,13 +35,37 @@ table Key   | spellings: [Str] {
 }
 
 // Unlike the game, the model remembers every load that was sent.
-data Page { cargo: List<Letter> = [], cursor: Size = 0, sent: List<List<Letter>> = [] }
+data Page {
+  cargo: List<Letter> = [],
+  cursor: Size = 0,
+  sent: List<List<Letter>> = [],
+  is_changed: Bool = false,
+}
+
+// The model's file holds every load that any window has saved, the earliest first.
+data Archive { pages: List<Page>, current: Size = 0 }
 
 data Model {
   pages: List<Page>,
   current: Size = 0,
   screen: Screen = :packing,
   has_quit: Bool = false,
+  archive: Archive,
+  is_disk_full: Bool = false,
+  has_notice: Bool = false,
+}
+
+fn Model.save(edit self) {
+  @has_notice = @is_disk_full
+  if @is_disk_full { return }
+  @archive.current = @current
+  for number in 0..@pages.size {
+    edit page = @pages[number]
+    edit kept = @archive.pages[number]
+    for load in page.sent { kept.sent.push_unique(load) }
+    if page.is_changed { (kept.cargo, kept.cursor) = (page.cargo, page.cargo.size) }
+    page.is_changed = false
+  }
 }
 
 fn Page.best(self) -> List<Letter>? { copy @sent.min_by(load => load.size) }
@@ -57,10 +82,20 @@ fn Model.type_letter(edit self, letter: Letter) {
   edit page = @pages[@current]
   page.cargo.insert(page.cursor, letter)
   page.cursor += 1
+  page.is_changed = true
   @screen = :packing
 }
 
 fn Model.press(edit self, key: Key) {
+  (number, screen, cargo) = (@current, @screen, copy @pages[@current].cargo)
+  @obey(key)
+  has_cleared = key is :clear and screen is :packing | :refused
+  if has_cleared or @pages[number].cargo != cargo { @pages[number].is_changed = true }
+  has_gone_on = key is :enter and screen is :receipt | :answer
+  if has_gone_on or (@screen != screen and @screen is :receipt | :overview) { @save() }
+}
+
+fn Model.obey(edit self, key: Key) {
   last = @pages.size - 1
   match (@screen, key) {
     (:packing | :refused, :enter) => if @missing().is_empty() {
@@ -108,11 +143,25 @@ fn Page.change(edit self, key: Key) {
   }
 }
 
-data Game { app: App, session: ui.Session, model: Model }
+data Game { app: App, session: ui.Session, model: Model, file: Text }
 
 fn Game.new() -> Game {
-  model = Model { pages: List.filled(moves.all.size, Page {}) }
-  Game { app: App.new(), session: ui.Session.new((80, 24)), model }
+  Game.open("", Archive { pages: List.filled(moves.all.size, Page {}) })
+}
+
+fn Game.open(file: Str, archive: Archive) -> Game {
+  model = Model { pages: archive.pages, current: archive.current, archive }
+  Game { app: App.new(game_in(file)), session: ui.Session.new((80, 24)), model, file }
+}
+
+fn game_in(file: Str) -> saved.SavedGame { saved.parse(file) else panic("the file doesn't open") }
+
+// Stands in for the disk. sittings.tests runs the real saves.
+fn save_if_due(edit app: App, edit file: Text, is_disk_full: Bool) {
+  if app.saving is not :due { return }
+  if is_disk_full { return app.record_save("the disk is full") }
+  file = app.merged_into(game_in(file)).text()
+  app.record_save(none)
 }
 
 fn Game.type_in(edit self, word: [Letter]) {
@@ -138,13 +187,25 @@ fn Game.press_as(edit self, key: Key, spelling: Str) {
 
 fn Game.expect_agreement(edit self) {
   edit app = @app
-  frame = @session.render((edit provider) => with ui.View = edit provider { view.show(edit app) })
+  edit file = @file
+  is_disk_full = @model.is_disk_full
+  frame = @session.render((edit provider) => with ui.View = edit provider {
+    save_if_due(edit app, edit file, is_disk_full)
+    view.show(edit app)
+  })
+
   expect @session.has_quit() == @model.has_quit
   expect app.current == @model.current and app.screen == @model.screen
   for number, page in @model.pages {
     puzzle = app.puzzles[number]
     expect puzzle.line.letters == page.cargo and puzzle.line.cursor == page.cursor
     expect puzzle.trip.best == page.best()
+  }
+
+  kept = game_in(file)
+  expect kept.current == @model.archive.current
+  for number, page in @model.archive.pages {
+    expect kept.moves[number].cargo == page.cargo and kept.moves[number].best == page.best()
   }
 
   if not @model.has_quit { @model.expect_screen(frame) }
@@ -183,6 +244,7 @@ fn Model.expect_screen(self, frame: Frame) {
     for line in @wanted_lines() { expect shown.has(line) }
     can_recall = @screen is :packing | :refused and page.best() is not none
     expect text.contains("restore best") == can_recall
+    expect shown.has("Not saved: the disk is full") == @has_notice
   }
 }
 
@@ -323,6 +385,27 @@ test "whatever is pressed, each best result is the shortest load that was sent o
   var game = Game.new()
   for step in steps {
     game.take_step(step)
+    game.expect_agreement()
+    if game.model.has_quit { return }
+  }
+}
+
+type Turn = play(Step) | switch_window | crash | fill_or_free_disk
+type Turns = List<Turn> where it.size <= 30
+
+test "two windows on one file follow the rules, through crashes and a full disk" (turns: Turns) {
+  var game = Game.new(), other = copy game
+  for turn in turns {
+    match turn {
+      :play(step) => game.take_step(step)
+      :switch_window => {
+        (other.file, other.model.archive) = (game.file, game.model.archive)
+        swap(edit game, edit other)
+      }
+      :crash => game = Game.open(game.file, game.model.archive)
+      :fill_or_free_disk => game.model.is_disk_full = not game.model.is_disk_full
+    }
+
     game.expect_agreement()
     if game.model.has_quit { return }
   }
