@@ -76,6 +76,14 @@ pub type App {
     (@saving is :due or @saving == old @saving)
       and every number in old @changed { @changed.has(number) }
   }
+  // A cargo counts as changed only by an edit to it, and nothing else changes one.
+  claim every method except [record_save] {
+    every number in @changed { number == old @current or (old @changed).has(number) }
+  }
+  claim every method except [edit_cargo, recall_best, record_save] {
+    @changed == old @changed
+      and every number in 0..@puzzles.size { @puzzles[number].line == (old @puzzles)[number].line }
+  }
 
 // Whatever is done to one move, every other keeps its cargo, its cursor and its best result.
 spec fn keeps_other_moves(was: App, now: App) -> Bool {
@@ -102,8 +110,10 @@ spec fn keeps_best_honest(was: App, now: App) -> Bool {
 
 pub fn App.new(game: SavedGame = SavedGame.new()) -> App {
   claim result.current == game.current and result.screen is :packing
+  claim result.changed.is_empty() and result.saving is :done
   claim result.puzzles.size == game.moves.size and every number in 0..game.moves.size {
-    is_resumed(result.puzzles[number], game.moves[number])
+    result.puzzles[number].move == moves.all[number]
+      and is_resumed(result.puzzles[number], game.moves[number])
       and result.dropped.has(number)
         == (game.moves[number].best is not none and result.puzzles[number].trip.best is none)
   }
@@ -277,4 +287,18 @@ spec fn is_best_kept(trip: Trip, earlier: List<Letter>?, later: List<Letter>?) -
     and if trip.best is some(ours) { theirs.size <= ours.size }
 
   later == if stays { earlier } else { trip.best }
+}
+
+// Nobody's result is lost by a save. If this window or the file had a best that packs, then the
+// next start shows one that's at least as good.
+pub proof fn no_best_is_lost(app: App, file: SavedGame, number: Size, load: List<Letter>) {
+  require file.moves.size == app.puzzles.size and number < app.puzzles.size
+  require app.puzzles[number].move == moves.all[number]
+  require app.puzzles[number].trip.best == load or file.moves[number].best == load
+  require holds_all(load, app.puzzles[number].trip.items)
+  claim if app.merged_into(file) returns merged {
+    if App.new(merged) returns next {
+      next.puzzles[number].trip.best is some(best) and best.size <= load.size
+    }
+  }
 }

@@ -19,6 +19,12 @@ data Options {
 
 Options is cli.Cli { save as "--save FILE" }
 
+// No screen is drawn ahead of its save.
+claim never uses view.show except [save_and_show]
+
+// The file is only ever replaced whole, by a merge with what it holds.
+claim never uses files except [files.read, save_file.save]
+
 // How long the program has to finish after a signal such as SIGTERM.
 const time_to_stop = 5s
 
@@ -27,6 +33,13 @@ const screen_options = ui.Options { uses_mouse: false, uses_alt: false }
 
 // The view runs again after each key, so what that key led to is saved before it's drawn.
 fn save_and_show(edit app: App, place: SaveFile?) {
+  claim before view.show(shown) { shown.saving is not :due }
+
+  // A save counts as done only if the file was written.
+  claim before App.record_save(_, failure) {
+    last save_file.save returned outcome and outcome == failure
+  }
+
   if app.saving is :due { app.record_save(save_file.save(app, place)) }
   view.show(edit app)
 }

@@ -37,12 +37,18 @@ fn game_in(contents: [u8]?) -> SavedGame {
 fn SaveFile.write(self, app: App) {
   io.make_folders(@folder)
   io.update(@path, wait: longest_wait, contents => {
+    // Failing leaves the file as it is, so one that isn't a saved game is never changed.
+    claim if succeeds { saved.parse(contents else []) is not none }
+
     app.merged_into(game_in(contents)).text().into_bytes()
   })
 }
 
 // Returns the reason if the game wasn't saved.
 pub fn save(app: App, place: SaveFile?) -> Text? {
+  claim if result is none { io.update returned _ }
+  claim never uses files except [io.make_folders, io.update]
+
   file = place else return "neither XDG_STATE_HOME nor HOME is set"
   file.write(app) catch e {
     return match e {

@@ -18,6 +18,7 @@ const too_small = "Make the window larger."
 pub fn show(edit app: App) {
   // App's claims are about its methods, so they wouldn't notice a key that began a new game.
   claim never uses App.new
+  claim never uses App.record_save
 
   // No other screen can get at a shortest load, by asking the trip or by searching again.
   claim never uses Trip.answer except [answer_screen]
