@@ -7,7 +7,7 @@ import server/scenarios {
 }
 import ./main
 import ./packing { letters }
-import ./saved { SavedGame, SavedMove }
+import ./saved { SavedGame }
 
 const usual_file = "/home/mira/.local/state/one-van/save"
 const down = "\x1b[B"
@@ -295,13 +295,30 @@ test "whatever fails, a save is all or nothing, and a receipt's promise is kept"
     earlier = each("", file_of(["current 1", "best 1 stablelamp", "cargo 2 kettle"]))
     if not earlier.is_empty() { write_file(usual_file, earlier) }
     before = saved.parse(earlier) else panic("that's a saved game")
-    var after = copy before
-    after.moves[0] = SavedMove { cargo: letters("stablamep"), best: letters("stablamep") }
+    var typed = copy before
+    typed.moves[0].cargo = letters("stablamep")
+    var sent = copy typed
+    sent.moves[0].best = letters("stablamep")
 
     window = open()
     promised = simulate(() => is_promised(window, "stablamep"))
+
+    // If SIGTERM comes before the van has left, the save on leaving has only the cargo.
+    left_unsent =
+      window.exit_code() == 143 and not window.terminal_output().contains("Shortest possible")
     found = game_after_power_loss()
-    expect found == after or (found == before and not promised)
+    expect found == sent or (found == before and not promised) or (found == typed and left_unsent)
+  })
+}
+
+test "if a panic undoes Enter, no receipt is shown, and SIGTERM still saves the cargo"
+    with scenarios {
+  on_machine(() => {
+    window = open()
+    faults = "sigterm(write, 1), task_panic(Disk.write_at, 1)"
+    _ = simulate(replay: faults, () => is_promised(window, "stablamep"))
+    expect window.exit_code() == 143 and not window.terminal_output().contains("Shortest possible")
+    expect read_file(usual_file) == file_of(["current 1", "cargo 1 stablamep"])
   })
 }
 
