@@ -1,8 +1,7 @@
 # Notes
 
 ## Open questions
-- Should a window restore its cargoes if the file is deleted during play? The ticket has it write a cargo only if it has changed it since its last save. So the new file gets every best, but not the older cargoes.
-- Does Ctrl-U on an empty cargo count as a change? "Clearing is a change", so it does, and it can clear what another window saved for that move.
+- Should a change that's been taken back still count for saving? It does, as a letter that's typed and erased does. So typing a letter and pressing Ctrl-Z writes this window's cargo over what another window saved for that move.
 
 ## Rules that must always hold
 1. An item counts as packed when all its letters appear in the cargo from left to right, and only then.
@@ -19,6 +18,8 @@
 12. A crash at any moment leaves a file that opens, and loses only what was done since the last save.
 13. The file never holds a target or an answer, unless the player typed it.
 14. A failed save never stops play or holds back a van, and the next one that works includes all that was missed.
+15. Ctrl-Z straight after a change gives exactly the cargo and cursor from just before it.
+16. Taking back every change on a move gives the cargo that this window started with.
 
 ## Other rules
 - Every move is open from the start.
@@ -30,8 +31,11 @@
 - A result still counts if a shortest load was shown first.
 - Going on from the last move opens the menu, which totals the best results once every move has one.
 - The van isn't drawn in a window under 48 columns or 17 rows. A message asks for a larger one, and the keys still work.
-- Under 80 columns, a line that doesn't fit ends in an ellipsis. That can hide the best result on the status line, the last things on the curb, or Ctrl-R on the help line.
-- A cargo counts as changed after any edit that adds or removes a letter, even if a later one undoes it. Moving the cursor isn't a change, and nor is sending the van, or Ctrl-R when the cargo is the best already.
+- Under 80 columns, a line that doesn't fit ends in an ellipsis. That can hide the best result on the status line, the last things on the curb, or Ctrl-R and Ctrl-Z on the help line.
+- A change is a typed letter, a whole paste, a Backspace, a Delete, a Ctrl-U or a Ctrl-R that leaves the cargo's letters different. Nothing else is one, so Ctrl-U on an empty cargo isn't, and nor is Ctrl-R when the cargo is the best already.
+- For saving, a cargo counts as changed after any change, and after Ctrl-Z takes one back, even if it ends up as it was.
+- Ctrl-Z on a refusal, a receipt or an answer goes back to packing, and the best result stays. With nothing to take back, that screen stays up.
+- If the file is deleted during play, the next save writes every best, but only the cargoes that have changed since the last save.
 - Choosing a move in the menu isn't saved until the next save. Leaving from the menu saves the selected move as the current one.
 - A save waits 3 seconds for another window's to finish, and then counts as failed.
 - With no `--save`, XDG_STATE_HOME or HOME, or with a file in the way of the save's folder, a new game starts and its saves fail.
