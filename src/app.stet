@@ -140,15 +140,13 @@ pub fn App.edit_cargo(edit self, change: Edit) {
   claim @screen is :packing and @current == old @current
   claim is_edited((old self).puzzle().line, change, @puzzle().line)
   claim @changed.has(@current)
-    == ((old @changed).has(@current)
-      or change is :clear
-      or @puzzle().line.letters != (old self).puzzle().line.letters)
+    == ((old @changed).has(@current) or @puzzle().line.letters != (old self).puzzle().line.letters)
 
   // No edit replaces letters, so the size tells whether they've changed, with no copy to compare.
   edit line = @puzzles[@current].line
   size_before = line.letters.size
   line.apply(change)
-  if change is :clear or line.letters.size != size_before { @changed.add(@current) }
+  if line.letters.size != size_before { @changed.add(@current) }
   @screen = :packing
 }
 

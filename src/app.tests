@@ -56,7 +56,7 @@ fn cargo_after_merging(app: App) -> Text {
 }
 
 test "clearing is a change, and so is an edit that's undone" {
-  var app = App.new(file_with(each("", "lamp"), ""))
+  var app = App.new(file_with("lamp", ""))
   app.edit_cargo(:clear)
   expect cargo_after_merging(app) == ""
 
@@ -64,6 +64,12 @@ test "clearing is a change, and so is an edit that's undone" {
   app.edit_cargo(:erase_left)
   app.edit_cargo(:insert(['p']))
   expect cargo_after_merging(app) == "lamp"
+}
+
+test "clearing an empty cargo isn't a change" {
+  var app = App.new()
+  app.edit_cargo(:clear)
+  expect cargo_after_merging(app) == "theirs"
 }
 
 test "bringing back a best of the same length as the cargo is a change" {

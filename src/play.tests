@@ -89,8 +89,7 @@ fn Model.type_letter(edit self, letter: Letter) {
 fn Model.press(edit self, key: Key) {
   (number, screen, cargo) = (@current, @screen, copy @pages[@current].cargo)
   @obey(key)
-  has_cleared = key is :clear and screen is :packing | :refused
-  if has_cleared or @pages[number].cargo != cargo { @pages[number].is_changed = true }
+  if @pages[number].cargo != cargo { @pages[number].is_changed = true }
   has_gone_on = key is :enter and screen is :receipt | :answer
   if has_gone_on or (@screen != screen and @screen is :receipt | :overview) { @save() }
 }

@@ -219,6 +219,15 @@ test "a cargo that's been saved isn't written again over another window's" with 
   })
 }
 
+test "undo case 7: Ctrl-U on an empty cargo can't clear another window's" with scenarios {
+  on_machine(() => {
+    (a, b) = (open(), open())
+    expect leave(a, "tab{quit}") == 0
+    expect leave(b, "{ctrl_u}{quit}") == 0
+    expect screen(open()).contains("│   t a b · ")
+  })
+}
+
 test "a file that can't be read is refused" with scenarios {
   on_machine(() => {
     write_file("game", file_of(["current 1"]))
