@@ -165,7 +165,7 @@ pub fn App.recall_best(edit self) {
   edit puzzle = @puzzles[@current]
   best = puzzle.trip.best else return
   if best != puzzle.line.letters { @changed.add(@current) }
-  puzzle.line = Line.new(best)
+  puzzle.line.replace_all(best)
   @screen = :packing
 }
 
