@@ -80,7 +80,7 @@ pub type App {
   claim every method except [record_save] {
     every number in @changed { number == old @current or (old @changed).has(number) }
   }
-  claim every method except [edit_cargo, recall_best, record_save] {
+  claim every method except [edit_cargo, recall_best, undo, record_save] {
     @changed == old @changed
       and every number in 0..@puzzles.size { @puzzles[number].line == (old @puzzles)[number].line }
   }
@@ -166,6 +166,16 @@ pub fn App.recall_best(edit self) {
   best = puzzle.trip.best else return
   if best != puzzle.line.letters { @changed.add(@current) }
   puzzle.line.replace_all(best)
+  @screen = :packing
+}
+
+// Takes back the latest change on this move, if there is one. That may be from before the last
+// save, so the cargo has to be saved again.
+pub fn App.undo(edit self) {
+  edit line = @puzzles[@current].line
+  if not line.can_undo() { return }
+  line.undo()
+  @changed.add(@current)
   @screen = :packing
 }
 

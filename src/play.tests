@@ -23,6 +23,7 @@ table Key   | spellings: [Str] {
   delete    | ["\x1b[3~"]
   clear     | ["\x15"]
   recall    | ["\x12"]
+  undo      | ["\x1a"]
   left      | ["\x1b[D", "\x1bOD"]
   right     | ["\x1b[C", "\x1bOC"]
   up        | ["\x1b[A", "\x1bOA"]
@@ -34,11 +35,13 @@ table Key   | spellings: [Str] {
   question  | ["?"]
 }
 
-// Unlike the game, the model remembers every load that was sent.
+// Unlike the game, the model remembers every load that was sent, and the whole cargo and cursor
+// from before each change.
 data Page {
   cargo: List<Letter> = [],
   cursor: Size = 0,
   sent: List<List<Letter>> = [],
+  earlier: List<(List<Letter>, Size)> = [],
   is_changed: Bool = false,
 }
 
@@ -78,18 +81,30 @@ fn Model.missing(self) -> List<Item> {
 
 fn Model.type_letter(edit self, letter: Letter) {
   if @screen is :overview and letter == 'q' { @has_quit = true }
-  if @screen is not :packing | :refused { return }
+  @insert([letter])
+}
+
+fn Model.insert(edit self, word: [Letter]) {
+  if word.is_empty() or @screen is not :packing | :refused { return }
   edit page = @pages[@current]
-  page.cargo.insert(page.cursor, letter)
-  page.cursor += 1
+  page.earlier.push((page.cargo, page.cursor))
+  for letter in word {
+    page.cargo.insert(page.cursor, letter)
+    page.cursor += 1
+  }
+
   page.is_changed = true
   @screen = :packing
 }
 
 fn Model.press(edit self, key: Key) {
-  (number, screen, cargo) = (@current, @screen, copy @pages[@current].cargo)
+  (number, screen, was) = (@current, @screen, copy @pages[@current])
   @obey(key)
-  if @pages[number].cargo != cargo { @pages[number].is_changed = true }
+  if @pages[number].cargo != was.cargo {
+    @pages[number].is_changed = true
+    if key is not :undo { @pages[number].earlier.push((was.cargo, was.cursor)) }
+  }
+
   has_gone_on = key is :enter and screen is :receipt | :answer
   if has_gone_on or (@screen != screen and @screen is :receipt | :overview) { @save() }
 }
@@ -97,6 +112,11 @@ fn Model.press(edit self, key: Key) {
 fn Model.obey(edit self, key: Key) {
   last = @pages.size - 1
   match (@screen, key) {
+    (:packing | :refused | :receipt | :answer, :undo) => {
+      edit page = @pages[@current]
+      (page.cargo, page.cursor) = page.earlier.pop() else return
+      @screen = :packing
+    }
     (:packing | :refused, :enter) => if @missing().is_empty() {
       edit page = @pages[@current]
       page.sent.push(page.cargo)
@@ -171,8 +191,7 @@ fn Game.type_in(edit self, word: [Letter]) {
 // Only the letters count, and only while packing. So a pasted q or line break isn't a key.
 fn Game.paste(edit self, word: [Letter]) {
   @session.send_keys("\x1b[200~{spelled(word).upper_ascii()}?\r\x1b[201~", uses_alt: false)
-  if @model.screen is not :packing | :refused { return }
-  for letter in word { @model.type_letter(letter) }
+  @model.insert(word)
 }
 
 fn Game.press(edit self, keys: [Key]) {
@@ -243,6 +262,9 @@ fn Model.expect_screen(self, frame: Frame) {
     for line in @wanted_lines() { expect shown.has(line) }
     can_recall = @screen is :packing | :refused and page.best() is not none
     expect text.contains("restore best") == can_recall
+    expect text.contains("ctrl+z undo")
+      == (@screen is not :overview and not page.earlier.is_empty())
+    expect not shown[shown.size - 1].contains("…")
     expect shown.has("Not saved: the disk is full") == @has_notice
   }
 }
@@ -338,10 +360,12 @@ type Step =
   | paste_word(u8)
   | send_perfect(spare: Spare)
   | send_unshared
+  | undo(Times)
   | choose_next
   | choose_previous
   | resize(Columns, Rows)
 
+type Times = Int where 1 <= it <= 20
 type Spare = Int where 0 <= it <= 3
 type Columns = Int where 0 <= it <= 120
 type Rows = Int where 0 <= it <= 40
@@ -356,6 +380,7 @@ fn Game.take_step(edit self, step: Step) {
     :paste_word(choice) => @paste(items[choice % items.size].word)
     :send_perfect(spare) => @send(letters(perfect_loads[@model.current] + "x".repeat(spare)))
     :send_unshared => @send(items.flat_map(item => copy item.word))
+    :undo(times) => @press(List.filled(times, Key.undo))
     :choose_next => @choose(:down)
     :choose_previous => @choose(:up)
     :resize(columns, rows) => @session.resize((columns, rows))

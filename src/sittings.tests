@@ -15,7 +15,9 @@ const escape = "\x1b"
 const ctrl_c = "\x03"
 const ctrl_r = "\x12"
 const ctrl_u = "\x15"
-const quit = "\x1bq"  // from the packing screen
+const ctrl_z = "\x1a"
+const quit = "\x1bq"                // from the packing screen
+const leave_screen = "\x1b[?1049l"  // Tells the terminal to show the shell's screen again.
 
 fn on_machine(settings: [Str] = ["HOME=/home/mira"], scene: fn()) {
   scenarios.run(main.main, autostart: false, settings: settings, scene)
@@ -81,7 +83,7 @@ test "case 2: a van that has left survives a kill, and its answer isn't kept" wi
     second = open()
     packing = screen(second)
     expect packing.contains("│   s t a b l e l a m p  │") and packing.contains("Your best 10")
-    expect packing.contains("send the van") and press(second, "?") == packing
+    expect packing.contains("send van") and press(second, "?") == packing
     expect press(second, escape).contains(" 1  The first trip           9    10 +1")
   })
 }
@@ -216,6 +218,42 @@ test "a cargo that's been saved isn't written again over another window's" with 
     expect leave(b, "table{quit}") == 0
     expect press(a, "\r").contains("│   l a m p · ") and leave(a, quit) == 0
     expect read_file(usual_file) == file_of(["current 1", "cargo 1 table"])
+  })
+}
+
+test "undo case 6: each move remembers its own changes, until quitting" with scenarios {
+  on_machine(() => {
+    first = open()
+    expect press(first, "tab{escape}{down}\rke").contains("│   k e · ")
+    expect press(first, ctrl_z.repeat(3)).contains("Letters 0   Target 11")
+    menu = press(first, escape)
+    expect press(first, ctrl_z) == menu
+    expect press(first, "\x1b[A\r").contains("│   t a b · ")
+    expect press(first, ctrl_z).contains("│   t a · ")
+    expect leave(first, quit) == 0
+    expect read_file(usual_file) == file_of(["current 1", "cargo 1 ta"])
+
+    second = open()
+    packing = screen(second)
+    expect packing.contains("│   t a · ") and press(second, ctrl_z) == packing
+  })
+}
+
+test "Ctrl-Z never gives the terminal back to the shell" with scenarios {
+  on_machine(() => {
+    window = open()
+    _ = press(window, each("", "t", "\r", "stablamep\r", "stablamep\r?", "t{escape}"))
+    expect press(window, ctrl_z.repeat(2)).contains("One Van for Both Households")
+    expect not window.terminal_output().contains(leave_screen)
+    expect leave(window, ctrl_c) == 130 and window.terminal_output().contains(leave_screen)
+  })
+}
+
+test "Ctrl-Z with nothing to take back leaves another window's cargo alone" with scenarios {
+  on_machine(() => {
+    (a, b) = (open(), open())
+    expect leave(a, "tab{quit}") == 0 and leave(b, "{ctrl_z}{quit}") == 0
+    expect read_file(usual_file) == file_of(["current 1", "cargo 1 tab"])
   })
 }
 

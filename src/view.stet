@@ -41,8 +41,16 @@ pub fn show(edit app: App) {
       :overview => overview.show(edit app)
     }
 
+    undo_key(edit app)
     help()
   })
+}
+
+// Ctrl-Z is taken even when it does nothing, or it would suspend the game.
+fn undo_key(edit app: App) {
+  can_undo = app.screen is not :overview and app.puzzle().line.can_undo()
+  is_pressed = ui.is_pressed(:char('z'), mods: :ctrl, help: if can_undo { "undo" } else { "" })
+  if is_pressed and can_undo { app.undo() }
 }
 
 // Where there may be a van, the help is cut short so that it doesn't wrap into the van's rows.
@@ -95,7 +103,7 @@ fn packing_screen(edit app: App) {
     true
   })
 
-  if ui.is_pressed(:enter, help: "send the van") { app.send_van() }
+  if ui.is_pressed(:enter, help: "send van") { app.send_van() }
   if ui.is_pressed(:char('u'), mods: :ctrl, help: "clear") { app.edit_cargo(:clear) }
   if ui.is_pressed(:escape, help: "menu") { app.show_overview() }
   has_best = app.puzzle().trip.best is not none

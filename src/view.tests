@@ -10,6 +10,7 @@ const home = "\x1b[H"
 const down = "\x1b[B"
 const delete = "\x1b[3~"
 const escape = "\x1b"
+const ctrl_z = "\x1a"
 
 fn render(edit session: ui.Session, edit app: App) -> Text {
   session.render((edit provider) => with ui.View = edit provider { show(edit app) }).text()
@@ -96,6 +97,58 @@ test "with no best, Ctrl-R does nothing and isn't offered" {
   keys = each("tab", "tab\r", "stablamep\r\rtab")
   expect screen_after("{keys}\x12") == screen_after(keys)
   expect not screen_after(keys).contains("restore")
+}
+
+test "undo case 1: Ctrl-Z is offered while there's a letter to take back" {
+  expect not screen_after("").contains("ctrl+z") and screen_after("tab").contains("ctrl+z undo")
+  expect screen_after("tab{ctrl_z}").contains("│   t a · ")
+  expect screen_after("tab{ctrl_z.repeat(each(3, 4))}") == screen_after("")
+}
+
+test "undo case 2: a clear is taken back with its cursor, and a second Ctrl-U isn't a change" {
+  keys = "stable{left}{left}\x15\x15{ctrl_z}"
+  expect screen_after(keys).contains("│   s t a b l e · ")
+  expect screen_after(keys).contains("Packed 2 of 3")
+  expect screen_after("{keys}x").contains("│   s t a b x l e · ")
+  expect screen_after("{keys}x{ctrl_z}{ctrl_z}").contains("│   s t a b l · ")
+}
+
+test "undo case 3: a paste is one change, and keys that leave the letters alone are none" {
+  pasted = "lamp{home}\x1b[200~Sta-b\x1b[201~"
+  expect screen_after(pasted).contains("│   s t a b l a m p · ")
+  keys = "{pasted}\x1b[F{delete}7{ctrl_z}"
+  expect screen_after(keys).contains("│   l a m p · ")
+  expect screen_after("{keys}c").contains("│   c l a m p · ")
+}
+
+test "undo case 4: Ctrl-R is taken back, and the help line shows every key whole" {
+  var game = SavedGame.new()
+  game.moves[0] = SavedMove { cargo: letters("stablelamp"), best: letters("stablamep") }
+  expect screen_after(ctrl_z, game: game) == screen_after("", game: game)
+  recalled = screen_after("{ctrl_z}\x12\x12", game: game)
+  expect recalled.contains("│   s t a b l a m e p  │")
+  expect recalled.lines()[23].trim()
+    == "enter send van  ctrl+u clear  escape menu  ctrl+r restore best  ctrl+z undo"
+  expect screen_after("{ctrl_z}\x12\x12{ctrl_z}", game: game) == screen_after("", game: game)
+}
+
+test "undo case 5: Ctrl-Z on a refusal brings back the status line" {
+  expect screen_after("table\r").contains("Still on the curb: lamp, stable")
+  screen = screen_after("table\r{ctrl_z}")
+  expect screen.contains("│   t a b l · ") and screen.contains("Packed 0 of 3   Letters 4")
+}
+
+test "Ctrl-Z on a receipt or an answer goes back to packing, and the best stays" {
+  screen = screen_after("stablamep\r{each("", "?")}{ctrl_z}")
+  expect screen.contains("│   s t a b l a m e · ") and screen.contains("ctrl+u clear")
+  expect screen.contains("Packed 2 of 3   Letters 8   Target 9   Your best 9")
+}
+
+test "with nothing to take back, Ctrl-Z leaves a refusal, a receipt or an answer up" {
+  var game = SavedGame.new()
+  game.moves[0].cargo = letters(each("table", "stablamep"))
+  keys = each("\r", "\r?")
+  expect screen_after("{keys}{ctrl_z}", game: game) == screen_after(keys, game: game)
 }
 
 test "any move can be chosen, and each keeps its cargo" {
@@ -216,7 +269,7 @@ test "a saved best that doesn't pack is dropped, with a notice until any key is 
   game.moves[0].best = letters("stablamep")
   game.moves[4].best = letters(each("chervatsete", "stablamep", ""))
   expect screen_after("", game: game).contains("Dropped a saved best that doesn't pack: move 5\n")
-  key = each("a", "7", "?", "\r", "\t", "\x12", escape, down, "\x1b[200~lamp\x1b[201~")
+  key = each("a", "7", "?", "\r", "\t", "\x12", ctrl_z, escape, down, "\x1b[200~lamp\x1b[201~")
   screen = screen_after(key, game: game)
   game.moves[4].best = none
   expect screen == screen_after(key, game: game)
