@@ -28,8 +28,13 @@ claim never uses files except [files.read, save_file.save]
 // How long the program has to finish after a signal such as SIGTERM.
 const time_to_stop = 5s
 
-// No key uses Alt, so Esc and a quick letter are two keys.
-const screen_options = ui.Options { uses_mouse: false, uses_alt: false }
+// No key uses Alt, so Esc and a quick letter are two keys. A paste is one change, so it mustn't be
+// split, however long it is.
+const screen_options = ui.Options {
+  uses_mouse: false,
+  uses_alt: false,
+  max_paste_bytes: Size.largest(),
+}
 
 // The view runs again after each key, so what that key led to is saved before it's drawn.
 fn save_and_show(edit app: App, place: SaveFile?) {

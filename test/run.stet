@@ -7,6 +7,8 @@ import settings
 import tasks
 import extra/tui
 
+const ctrl_z = "\x1a"
+
 // Plays the program's output on `screen`, which is a terminal emulator, until that shows `text`.
 fn wait_for(terminal: net.Conn, edit screen: tui.Pane, text: Str) {
   while not screen.frame(0).text().contains(text) {
@@ -59,6 +61,38 @@ fn play_on() {
   flood = "\x1b[200~{"x".repeat(1_000_000)}\x1b[201~"
   terminal.add("\r{flood}\x1b[H{flood}".bytes)
   wait_for(terminal, edit screen, "Letters 2000000")
+  quit(child, terminal)
+}
+
+fn take_back_long_changes() {
+  (child, terminal) = open_window()
+  var screen = tui.Pane.new(80, 24, 0)
+  wait_for(terminal, edit screen, "Target 9")
+
+  // The undo ticket's case 8.
+  terminal.add("\x1b[200~{"z".repeat(1_000_000)}\x1b[201~lamp".bytes)
+  wait_for(terminal, edit screen, "Letters 1000004")
+  terminal.add("\x15".bytes)
+  wait_for(terminal, edit screen, "Letters 0 ")
+  terminal.add(ctrl_z.bytes)
+  wait_for(terminal, edit screen, "Packed 1 of 3   Letters 1000004")
+  terminal.add(ctrl_z.repeat(4).bytes)
+  wait_for(terminal, edit screen, "Letters 1000000")
+  terminal.add(ctrl_z.bytes)
+  wait_for(terminal, edit screen, "Letters 0 ")
+
+  // By default, term_ui would split this paste, which is over 16 MiB.
+  terminal.add("\x1b[200~{"z".repeat(20_000_000)}\x1b[201~".bytes)
+  wait_for(terminal, edit screen, "Letters 20000000")
+  terminal.add(ctrl_z.bytes)
+  wait_for(terminal, edit screen, "Letters 0 ")
+
+  // There's nothing left to take back, and the game mustn't be suspended.
+  terminal.add(ctrl_z.bytes)
+  quit(child, terminal)
+}
+
+fn quit(take child: exec.Child, terminal: net.ConnId) {
   terminal.add("\x1bq".bytes)
 
   // Read to the end, since it can't end while the terminal's buffer is full.
@@ -67,6 +101,7 @@ fn play_on() {
 }
 
 fn main() {
+  take_back_long_changes()
   close_the_terminal()
   play_on()
 }
