@@ -1,6 +1,6 @@
 // The state of the whole game, and what the player can do to it. This module knows nothing about
 // the screen.
-import ./line { Edit, Line, is_edited }
+import ./line { Edit, Line, is_edited, is_remembered, is_taken_back }
 import ./moves { Move }
 import ./packing { Letter, holds_all }
 import ./saved { SavedGame, SavedMove }
@@ -20,10 +20,12 @@ fn Puzzle.new(move: Move, kept: SavedMove) -> Puzzle {
   Puzzle { move, trip, line: Line.new(kept.cargo) }
 }
 
-// The cargo comes back with the cursor at its end, and the best comes back only if it packs.
+// The cargo comes back with the cursor at its end and nothing to take back. The best comes back
+// only if it packs.
 spec fn is_resumed(puzzle: Puzzle, kept: SavedMove) -> Bool {
   puzzle.line.letters == kept.cargo
     and puzzle.line.cursor == kept.cargo.size
+    and puzzle.line.past().size == 0
     and if kept.best is some(best) and holds_all(best, puzzle.move.mira + puzzle.move.theo) {
       puzzle.trip.best == kept.best
     } else {
@@ -65,6 +67,12 @@ pub type App {
   claim if @screen is :refused { not is_fully_packed(@puzzles[@current]) }
   claim every method { keeps_other_moves(old self, self) }
   claim every method { keeps_best_honest(old self, self) }
+  // Whatever is done, taking back every change on a move gives the cargo that it started with.
+  claim every method {
+    every number in 0..@puzzles.size {
+      @puzzles[number].line.first_letters() == (old @puzzles)[number].line.first_letters()
+    }
+  }
   // Only sending the van brings up a receipt, and only its receipt leads to an answer.
   claim every method except [send_van] {
     if @screen is :receipt | :answer {
@@ -139,6 +147,7 @@ pub fn App.puzzle(self) -> read Puzzle { @puzzles[@current] }
 pub fn App.edit_cargo(edit self, change: Edit) {
   claim @screen is :packing and @current == old @current
   claim is_edited((old self).puzzle().line, change, @puzzle().line)
+  claim is_remembered((old self).puzzle().line, @puzzle().line)
   claim @changed.has(@current)
     == ((old @changed).has(@current) or @puzzle().line.letters != (old self).puzzle().line.letters)
 
@@ -153,6 +162,7 @@ pub fn App.edit_cargo(edit self, change: Edit) {
 // Replaces the cargo with the move's best load, if it has one.
 pub fn App.recall_best(edit self) {
   claim @current == old @current and @puzzle().trip == (old self).puzzle().trip
+  claim is_remembered((old self).puzzle().line, @puzzle().line)
   claim if @puzzle().trip.best is some(best) {
     @screen is :packing and @puzzle().line.letters == best and @puzzle().line.cursor == best.size
   } else {
@@ -172,11 +182,30 @@ pub fn App.recall_best(edit self) {
 // Takes back the latest change on this move, if there is one. That may be from before the last
 // save, so the cargo has to be saved again.
 pub fn App.undo(edit self) {
+  claim @current == old @current and @puzzle().trip == (old self).puzzle().trip
+  claim if (old self).puzzle().line.past().size > 0 {
+    is_taken_back((old self).puzzle().line, @puzzle().line)
+      and @screen is :packing
+      and @changed.has(@current)
+  } else {
+    identical(self, old self)
+  }
+
   edit line = @puzzles[@current].line
   if not line.can_undo() { return }
   line.undo()
   @changed.add(@current)
   @screen = :packing
+}
+
+// Ctrl-Z straight after a change, to a cargo or by bringing back its best, gives exactly the cargo
+// and cursor from just before it.
+pub proof fn a_slip_loses_nothing(was: Line, slipped: Line, now: Line) {
+  require slipped.letters != was.letters and is_remembered(was, slipped)
+  claim slipped.past().size > 0
+  claim if is_taken_back(slipped, now) {
+    now.letters == was.letters and now.cursor == was.cursor and now.past() == was.past()
+  }
 }
 
 pub fn App.send_van(edit self) {

@@ -6,6 +6,7 @@ pub type Line {
   pub readonly cursor: Size = 0,
   latest: Frozen<Change>? = none,
 } where cursor <= letters.size
+  claim fits(@latest, @letters.size)
 
 // A change holds only what it replaced, so a typed letter costs the same in any cargo. The game's
 // state is copied for each key, and Frozen lets those copies share the whole chain.
@@ -17,10 +18,50 @@ data Change {
   earlier: Frozen<Change>?,
 }
 
+// Each change lies within the line that it left, and its cursor within the line that it found.
+spec fn fits(latest: Frozen<Change>?, size: Int) -> Bool {
+  change = latest else return true
+  size_before = size - change.added + change.removed.size
+  change.at + change.added <= size
+    and change.cursor_before <= size_before
+    and fits(change.earlier, size_before)
+}
+
+pub spec data Version { letters: List<Letter>, cursor: Int }
+
+pub spec fn Line.version(self) -> Version { Version { letters: @letters, cursor: @cursor } }
+
+// The line as it was just before each change that can be taken back, the oldest first.
+pub spec fn Line.past(self) -> [Version] { versions_before(@latest, @letters) }
+
+spec fn versions_before(latest: Frozen<Change>?, letters: [Letter]) -> [Version] {
+  require fits(latest, letters.size)
+
+  change = latest else return []
+  earlier = letters[..change.at] + change.removed + letters[change.at + change.added..]
+  versions_before(change.earlier, earlier)
+    + [Version { letters: earlier, cursor: change.cursor_before }]
+}
+
+// What's left once every change has been taken back.
+pub spec fn Line.first_letters(self) -> [Letter] {
+  if @past().size == 0 { @letters } else { @past()[0].letters }
+}
+
+// An edit is one change if it leaves the letters different, and otherwise it's none.
+pub spec fn is_remembered(was: Line, now: Line) -> Bool {
+  now.past() == if now.letters == was.letters { was.past() } else { was.past() + [was.version()] }
+}
+
+// The line is as it was just before its latest change, and only that change is forgotten.
+pub spec fn is_taken_back(was: Line, now: Line) -> Bool {
+  was.past() == now.past() + [now.version()]
+}
+
 pub type Edit = insert(List<Letter>) | erase_left | erase_right | clear | left | right | home | end
 
 pub fn Line.new(letters: [Letter] = []) -> Line {
-  claim result.letters == letters and result.cursor == letters.size
+  claim result.letters == letters and result.cursor == letters.size and result.past().size == 0
 
   Line { letters, cursor: letters.size }
 }
@@ -41,7 +82,7 @@ pub spec fn is_edited(was: Line, change: Edit, now: Line) -> Bool {
 }
 
 pub fn Line.apply(edit self, change: Edit) {
-  claim is_edited(old self, change, self)
+  claim is_edited(old self, change, self) and is_remembered(old self, self)
 
   match change {
     :insert(typed) => @splice(@cursor, @cursor, typed)
@@ -56,7 +97,7 @@ pub fn Line.apply(edit self, change: Edit) {
 }
 
 pub fn Line.replace_all(edit self, letters: [Letter]) {
-  claim @letters == letters and @cursor == letters.size
+  claim @letters == letters and @cursor == letters.size and is_remembered(old self, self)
 
   @splice(0, @letters.size, letters)
 }
@@ -65,6 +106,8 @@ pub fn Line.replace_all(edit self, letters: [Letter]) {
 // if they differ from what was there.
 fn Line.splice(edit self, from: Size, to: Size, letters: [Letter]) {
   require from <= to <= @letters.size
+  claim @letters == (old @letters)[..from] + letters + (old @letters)[to..]
+  claim @cursor == from + letters.size and is_remembered(old self, self)
 
   removed = copy @letters[from..to]
   if removed != letters {
@@ -82,10 +125,17 @@ fn Line.splice(edit self, from: Size, to: Size, letters: [Letter]) {
   @cursor = from + letters.size
 }
 
-pub fn Line.can_undo(self) -> Bool { @latest is not none }
+pub fn Line.can_undo(self) -> Bool {
+  claim result == (@past().size > 0)
+
+  @latest is not none
+}
 
 // Takes back the latest change, if there is one.
 pub fn Line.undo(edit self) {
+  claim never panics
+  claim if (old self).past().size > 0 { is_taken_back(old self, self) } else { self == old self }
+
   change = @latest.take() else return
   @letters.replace_range(change.at, change.at + change.added, change.removed)
   @cursor = change.cursor_before
