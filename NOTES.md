@@ -32,9 +32,8 @@
 - Going on from the last move opens the menu, which totals the best results once every move has one.
 - The van isn't drawn in a window under 48 columns or 17 rows. A message asks for a larger one, and the keys still work.
 - Under 80 columns, a line that doesn't fit ends in an ellipsis. That can hide the best result on the status line, the last things on the curb, or Ctrl-R and Ctrl-Z on the help line.
-- A change is a typed letter, a whole paste, a Backspace, a Delete, a Ctrl-U or a Ctrl-R that leaves the cargo's letters different. Nothing else is one, so Ctrl-U on an empty cargo isn't, and nor is Ctrl-R when the cargo is the best already.
-- For saving, a cargo counts as changed after any change, and after Ctrl-Z takes one back, even if it ends up as it was.
-- Ctrl-Z on a refusal, a receipt or an answer goes back to packing, and the best result stays. With nothing to take back, that screen stays up.
+- For saving, a cargo counts as changed after any change, and after Ctrl-Z takes one back, even if it ends up as it was. Ctrl-U on an empty cargo doesn't count, and nor does Ctrl-R when the cargo is the best already.
+- With nothing to take back, Ctrl-Z leaves a refusal, a receipt or an answer up.
 - If the file is deleted during play, the next save writes every best, but only the cargoes that have changed since the last save.
 - Choosing a move in the menu isn't saved until the next save. Leaving from the menu saves the selected move as the current one.
 - A save waits 3 seconds for another window's to finish, and then counts as failed.
