@@ -1,12 +1,13 @@
 // Runs the real main in windows of 80 by 24 on a simulated machine, from one sitting to the next.
 import sim
 import tasks
+import unix { SignalKind }
 import extra/tui
 import server/scenarios {
   HostProcess, read_file, remove_file, set_disk_fault, start_command, write_file,
 }
 import ./main
-import ./packing { letters }
+import ./packing { letters, spelled }
 import ./saved { SavedGame }
 
 const usual_file = "/home/mira/.local/state/one-van/save"
@@ -55,6 +56,12 @@ fn kill(window: HostProcess) {
 
 // The lines of a saved game's file, between its first and its last.
 fn file_of(lines: [Str]) -> Text { "One Van saved game\n{lines.join("\n")}\nend\n" }
+
+// The first move's cargo, as the file has it.
+fn saved_cargo() -> Text {
+  game = saved.parse(read_file(usual_file) else "") else panic("the file doesn't open")
+  spelled(game.moves[0].cargo)
+}
 
 test "case 1: the game comes back as it was left" with scenarios {
   on_machine(() => {
@@ -320,6 +327,21 @@ test "a receipt waits for its save, and a signal meanwhile loses nothing" with s
     }
 
     expect read_file(usual_file) == file_of(["current 1", "cargo 1 stablamep", "best 1 stablamep"])
+  })
+}
+
+test "leaving case 1: a signal saves the game on a slow disk" with scenarios {
+  on_machine(() => {
+    write_file(usual_file, file_of(["current 1"]))
+    window = open()
+    _ = press(window, "stablamep")
+    set_disk_fault(:slow(each(1500ms, 3s)))
+    window.type_text(each("\r", ""))
+    scenarios.wait(200ms)
+    (signal, code) = each((SignalKind.hup, 129), (SignalKind.term, 143))
+    window.signal(signal)
+    expect window.wait_for_exit(2m) == code and saved_cargo() == "stablamep"
+    expect not window.terminal_output().contains("Not saved")
   })
 }
 
