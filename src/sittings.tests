@@ -345,6 +345,25 @@ test "leaving case 1: a signal saves the game on a slow disk" with scenarios {
   })
 }
 
+// A save takes three syncs, so the slower disk needs the whole 30 s that it's owed.
+test "however and whenever I leave, a slow disk gets every change that I've seen" with scenarios {
+  on_machine(() => {
+    write_file(usual_file, file_of(["current 1"]))
+    window = open()
+    expect press(window, "stablamep").contains("Letters 9")
+    sync_time = each(2s, 10s)
+    set_disk_fault(:slow(sync_time))
+
+    // The signal comes early or late in a save that's under way, or with none begun.
+    window.type_text(each("", "\r", escape, ctrl_c, quit))
+    scenarios.wait(each(200ms, sync_time * 2))
+    signal = each(SignalKind.term, :hup, :int, :quit)
+    window.signal(signal)
+    expect window.wait_for_exit(2m) == signal.exit_code() and saved_cargo() == "stablamep"
+    expect not window.terminal_output().contains("Not saved")
+  })
+}
+
 // Sends the load, and returns whether its receipt was seen with no notice.
 fn is_promised(window: HostProcess, load: Str) -> Bool {
   window.type_text("{ctrl_u}{load}\r")
