@@ -20,6 +20,7 @@
 14. A failed save never stops play or holds back a van, and the next one that works includes all that was missed.
 15. Ctrl-Z straight after a change gives exactly the cargo and cursor from just before it.
 16. Taking back every change on a move gives the cargo that this window started with.
+17. However I leave, short of a kill or a crash, every change that I've seen is saved, if the file can be written in time.
 
 ## Other rules
 - Every move is open from the start.

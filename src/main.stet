@@ -25,8 +25,9 @@ claim never uses view.show except [save_and_show]
 // The file is only ever replaced whole, by a merge with what it holds.
 claim never uses files except [files.read, save_file.save]
 
-// How long the program has to finish after a signal such as SIGTERM.
-const time_to_stop = 5s
+// How long the program has to finish after a signal such as SIGTERM. That's 30 s for a save that's
+// under way, and 30 s for the one on leaving.
+const time_to_stop = 60s
 
 // No key uses Alt, so Esc and a quick letter are two keys. A paste is one change, so it mustn't be
 // split, however long it is.
@@ -58,7 +59,7 @@ fn run_on_screen(edit app: App, place: SaveFile?) -> u8 {
     })
 
     // Until the terminal is put back, a second Ctrl-C is only a key, and can't cut this short.
-    is_saved = as_cleanup(() => save_on_leaving(app, place))
+    is_saved = save_on_leaving(app, place)
     exit_code(ending, is_saved)
   })
 

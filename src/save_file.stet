@@ -2,6 +2,7 @@
 import cli
 import io
 import settings
+import tasks
 import ./app { App }
 import ./saved { SavedGame }
 
@@ -44,13 +45,14 @@ fn SaveFile.write(self, app: App) {
   })
 }
 
-// Returns the reason if the game wasn't saved.
+// Returns the reason if the game wasn't saved. A signal doesn't cut this short, though it sets a
+// time by which the whole program ends.
 pub fn save(app: App, place: SaveFile?) -> Text? {
   claim if result is none { io.update returned _ }
   claim never uses files except [io.make_folders, io.update]
 
   file = place else return "neither XDG_STATE_HOME nor HOME is set"
-  file.write(app) catch e {
+  tasks.uncanceled(forever, () => file.write(app)) catch e {
     return match e {
       NotASavedGame(_) => "the file isn't a saved game"
       io.Error(error) => "{error.reason}"
