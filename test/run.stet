@@ -8,7 +8,7 @@ fn close_the_terminal() {
   var window = Window.open()
   window.send("{pasted("z".repeat(1_000_000))}lamp")
   window.wait_for("Letters 1000004")
-  window.close()
+  window.leave(:close)
 }
 
 fn play_on() {

@@ -3,6 +3,7 @@ import exec
 import net
 import settings
 import tasks
+import unix { SignalKind }
 import extra/tui
 
 pub const ctrl_z = "\x1a"
@@ -42,9 +43,45 @@ pub fn Window.wait_for(edit self, text: Str) {
   }
 }
 
-pub fn Window.close(self) {
-  Net.close(@terminal)
-  if exec.wait_for_end(@child) is not :killed(_) { panic("it didn't end by the hangup") }
+// The number of letters on the status line.
+pub fn Window.letters(self) -> Int {
+  text = @text()
+  (_, some(rest)) = text.cut_text("Letters ") else panic("there's no status line in {text}")
+  rest.cut(' ').0.to_int() else panic("there's no number in {text}")
+}
+
+// Plays what's drawn for this long, or until the program has ended.
+pub fn Window.watch(edit self, time: Duration) {
+  tasks.limit_waits(time, () => {
+    while (@terminal.next() catch _ { none }) is some(output) { _ = @screen.push(output) }
+  })
+}
+
+// The two ways to leave that aren't keys.
+pub table Exit | signal: SignalKind {
+  close        | :hup
+  terminate    | :term
+}
+
+pub fn Window.leave(edit self, exit: Exit) {
+  match exit {
+    :close => Net.close(@terminal)
+    :terminate => {
+      @terminate()
+      @watch(10s)
+    }
+  }
+
+  @expect_end(exit, 10s)
+}
+
+pub fn Window.terminate(self) {
+  if Exec.signal(@child, :term, false) is not :done { panic("it can't be sent SIGTERM") }
+}
+
+pub fn Window.expect_end(self, exit: Exit, limit: Duration) {
+  ending = tasks.limit_waits(limit, () => exec.wait_for_end(@child))
+  if ending != :killed(exit.signal.number) { panic("{exit} should end it, but it's {ending}") }
 }
 
 pub fn Window.quit(self) {
