@@ -1,23 +1,38 @@
 // Leaves the built program while it's busy, and checks what the next start finds.
 import ./window { Exit, Window, pasted }
 
-// The leaving ticket's case 2.
-fn leave_with_keys_waiting(exit: Exit) {
+const cargo_size = 1_000_004
+
+// Keys that take far longer than a second in all. The first row is the leaving ticket's case 2.
+table Backlog | keys: Str | times: Size | letters_after: Size {
+  letters     | "a"       | 1000        | cargo_size + 1000
+  erasing     | "\x7f"    | 4000        | cargo_size - 4000
+  moving      | "\x1b[D"  | 1300        | cargo_size
+  saving      | "\x1b\r"  | 2000        | cargo_size
+}
+
+// The game ends promptly, and the next start has what was shown, or some of the keys after that.
+fn leave_with_keys_waiting(backlog: Backlog, exit: Exit) {
   var window = Window.open()
-  window.send("\x15{pasted("z".repeat(1_000_000))}lamp")
-  window.wait_for("Letters 1000004")
-  window.send("a".repeat(1000))
+  window.send("{pasted("z".repeat(1_000_000))}lamp")
+  window.wait_for("Letters {cargo_size}")
+  window.send(backlog.keys.repeat(backlog.times))
   window.watch(1s)
   shown = window.letters()
   window.leave(exit)
 
   var next = Window.open()
-  next.wait_for("Packed 1 of 3")
-  if not shown <= next.letters() <= 1_001_004 { panic("{shown} were shown, but {next.text()}") }
+  (least, most) = (min(shown, backlog.letters_after), max(shown, backlog.letters_after))
+  if not least <= next.letters() <= most {
+    panic("{backlog}: it showed {shown}, but {next.text()}")
+  }
+
   next.send("\x15")
   next.quit()
 }
 
 fn main() {
-  for exit in Exit.all { leave_with_keys_waiting(exit) }
+  for backlog in Backlog.all {
+    for exit in Exit.all { leave_with_keys_waiting(backlog, exit) }
+  }
 }
