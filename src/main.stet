@@ -5,6 +5,7 @@ import cli
 import io
 import screen_io { ScreenIo }
 import system
+import tasks
 import terminal
 import extra/term_ui as ui
 import ./app { App }
@@ -45,6 +46,10 @@ fn save_and_show(edit app: App, place: SaveFile?) {
   claim before App.record_save(_, failure) {
     last save_file.save returned outcome and outcome == failure
   }
+
+  // A signal is only noticed at a wait, and there's none between keys that arrived together.
+  // Quitting drops the rest of them.
+  if not tasks.yield_now() { return ui.quit() }
 
   if app.saving is :due { app.record_save(save_file.save(app, place)) }
   view.show(edit app)
