@@ -1,5 +1,5 @@
 // Leaves the built program while it's busy, and checks what the next start finds.
-import ./window { Exit, Window, pasted }
+import ./window { Exit, Window, pasted, wait_until_saved }
 
 const cargo_size = 1_000_004
 
@@ -31,8 +31,22 @@ fn leave_with_keys_waiting(backlog: Backlog, exit: Exit) {
   next.quit()
 }
 
+// The leaving ticket's case 3. slow/frozen.stet has it on a terminal that never thaws.
+fn leave_a_frozen_terminal() {
+  var window = Window.open()
+  window.send("table")
+  window.wait_for("Letters 5")
+  window.freeze()
+  window.terminate()
+  wait_until_saved("cargo 1 table")
+  window.thaw()
+  window.expect_end(:terminate, 10s)
+}
+
 fn main() {
   for backlog in Backlog.all {
     for exit in Exit.all { leave_with_keys_waiting(backlog, exit) }
   }
+
+  leave_a_frozen_terminal()
 }

@@ -30,6 +30,22 @@ pub fn Window.open() -> Window {
   window
 }
 
+// Returns what the command prints. Scripts reach files this way, since package.stet keeps those to
+// src/save_file.
+pub fn shell(command: Str) -> Text {
+  exec.output(exec.any_shell("sh", command)) catch e { panic("{command} failed: {e}") }
+}
+
+// Waits for the saved game to have this line.
+pub fn wait_until_saved(line: Str) {
+  for _ in 0..100 {
+    if shell("cat state/one-van/save || true").lines().has(line) { return }
+    _ = tasks.sleep(100ms)
+  }
+
+  panic("{line} wasn't saved")
+}
+
 pub fn pasted(text: Str) -> Text { "\x1b[200~{text}\x1b[201~" }
 
 pub fn Window.send(self, keys: Str) { @terminal.add(keys.bytes) }
@@ -56,6 +72,18 @@ pub fn Window.watch(edit self, time: Duration) {
     while (@terminal.next() catch _ { none }) is some(output) { _ = @screen.push(output) }
   })
 }
+
+// Stops the terminal's output as Ctrl-S does, though the game has turned that key off.
+pub fn Window.freeze(self) {
+  :ok(found) = Exec.modes(@terminal) else panic("its modes can't be read")
+  var modes = copy found
+  modes.set([:ixon], true)
+  if Exec.set_modes(@terminal, modes) is not :done { panic("its modes can't be set") }
+  @send("\x13")
+  _ = tasks.sleep(200ms)
+}
+
+pub fn Window.thaw(self) { @send("\x11") }
 
 // The two ways to leave that aren't keys.
 pub table Exit | signal: SignalKind {

@@ -1,0 +1,12 @@
+// The leaving ticket's case 3, on a terminal that stays frozen. It takes over a minute.
+import /test/window { Window, wait_until_saved }
+
+fn main() {
+  var window = Window.open()
+  window.send("table")
+  window.wait_for("Letters 5")
+  window.freeze()
+  window.terminate()
+  window.expect_end(:terminate, 2m)
+  wait_until_saved("cargo 1 table")
+}
