@@ -6,7 +6,7 @@ fn main() {
   window.send("table")
   window.wait_for("Letters 5")
   window.freeze()
-  window.terminate()
+  window.signal(:term)
   window.expect_end(:terminate, 2m)
   wait_until_saved("cargo 1 table")
 }

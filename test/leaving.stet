@@ -1,5 +1,7 @@
 // Leaves the built program while it's busy, and checks what the next start finds.
-import ./window { Exit, Window, pasted, wait_until_saved }
+import tasks
+import unix { SignalKind }
+import ./window { Exit, Window, pasted, shell, wait_until_saved }
 
 const cargo_size = 1_000_004
 
@@ -31,16 +33,38 @@ fn leave_with_keys_waiting(backlog: Backlog, exit: Exit) {
   next.quit()
 }
 
-// The leaving ticket's case 3. slow/frozen.stet has it on a terminal that never thaws.
-fn leave_a_frozen_terminal() {
+// What happens between the last frame that the terminal takes and SIGTERM. With nothing, it's the
+// leaving ticket's case 3, which slow/frozen.stet has on a terminal that never thaws.
+type Meanwhile = nothing | key | half_a_frame | resize | stop_and_continue | interrupt | quit
+
+// The game is saved while the terminal is frozen, and puts it back once it thaws.
+fn leave_a_frozen_terminal(meanwhile: Meanwhile) {
+  _ = shell("rm -rf state")
   var window = Window.open()
   window.send("table")
   window.wait_for("Letters 5")
-  window.freeze()
-  window.terminate()
+  if meanwhile is not :half_a_frame { window.freeze() }
+  match meanwhile {
+    :nothing => {}
+    :key => window.send("\x1b[D")
+    // Each Ctrl-L draws the whole screen, and nothing is reading it, so the buffer fills.
+    :half_a_frame => for _ in 0..300 {
+      window.send("\x0c")
+      _ = tasks.sleep(3ms)
+    }
+    :resize => window.resize(100, 30)
+    :stop_and_continue => for kind in [SignalKind.stop, :cont] { window.signal(kind) }
+    :interrupt => window.send("\x03")
+    :quit => window.send("\x1bq")
+  }
+
+  _ = tasks.sleep(200ms)
+  window.signal(:term)
   wait_until_saved("cargo 1 table")
   window.thaw()
+  window.watch(10s)
   window.expect_end(:terminate, 10s)
+  if window.text().contains("One Van") { panic("{meanwhile}: the game is still on the screen") }
 }
 
 fn main() {
@@ -48,5 +72,5 @@ fn main() {
     for exit in Exit.all { leave_with_keys_waiting(backlog, exit) }
   }
 
-  leave_a_frozen_terminal()
+  for meanwhile in Meanwhile.all { leave_a_frozen_terminal(meanwhile) }
 }

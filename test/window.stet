@@ -73,6 +73,10 @@ pub fn Window.watch(edit self, time: Duration) {
   })
 }
 
+pub fn Window.resize(self, columns: Int, rows: Int) {
+  if Exec.resize(@terminal, rows, columns) is not :done { panic("it can't be resized") }
+}
+
 // Stops the terminal's output as Ctrl-S does, though the game has turned that key off.
 pub fn Window.freeze(self) {
   :ok(found) = Exec.modes(@terminal) else panic("its modes can't be read")
@@ -95,7 +99,7 @@ pub fn Window.leave(edit self, exit: Exit) {
   match exit {
     :close => Net.close(@terminal)
     :terminate => {
-      @terminate()
+      @signal(:term)
       @watch(10s)
     }
   }
@@ -103,8 +107,8 @@ pub fn Window.leave(edit self, exit: Exit) {
   @expect_end(exit, 10s)
 }
 
-pub fn Window.terminate(self) {
-  if Exec.signal(@child, :term, false) is not :done { panic("it can't be sent SIGTERM") }
+pub fn Window.signal(self, kind: SignalKind) {
+  if Exec.signal(@child, kind, false) is not :done { panic("it can't be sent {kind}") }
 }
 
 pub fn Window.expect_end(self, exit: Exit, limit: Duration) {
