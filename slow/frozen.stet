@@ -1,4 +1,5 @@
-// The leaving ticket's case 3, on a terminal that stays frozen. It takes over a minute.
+// The leaving ticket's case 3, on a terminal that stays frozen. It takes over a minute, so the
+// gate leaves it out. Build it, and run it in an empty folder with the game's path in PROGRAM.
 import /test/window { Window, wait_until_saved }
 
 fn main() {

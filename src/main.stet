@@ -9,6 +9,7 @@ import tasks
 import terminal
 import extra/term_ui as ui
 import ./app { App }
+import ./output { Backlog, NeverBlocking, Unsent }
 import ./save_file { NotASavedGame, SaveFile }
 import ./saved { SavedGame }
 import ./view
@@ -55,16 +56,25 @@ fn save_and_show(edit app: App, place: SaveFile?) {
   view.show(edit app)
 }
 
-// Takes over the terminal, runs the view until it ends, saves, and then puts the terminal back.
-// Returns the exit code.
-fn run_on_screen(edit app: App, place: SaveFile?) -> u8 {
-  (code, received) = terminal.full_screen(time_to_stop, screen => with ScreenIo = screen.io() {
+// Runs the view until it ends. Also returns the output that the terminal has yet to be sent.
+fn play(edit app: App, place: SaveFile?, screen: terminal.Screen) -> (ui.Ending, List<u8>) {
+  with Unsent = Backlog.new(), Stdout = NeverBlocking {}, ScreenIo = screen.io() {
     ending = ui.run(edit app, screen_options, (edit draft, edit provider) => {
       with ui.View = edit provider { save_and_show(edit draft, place) }
     })
 
+    (ending, Unsent.all())
+  }
+}
+
+// Takes over the terminal, plays, saves, and then puts the terminal back. Returns the exit code.
+fn run_on_screen(edit app: App, place: SaveFile?) -> u8 {
+  (code, received) = terminal.full_screen(time_to_stop, screen => {
+    (ending, unsent) = play(edit app, place, screen)
+
     // Until the terminal is put back, a second Ctrl-C is only a key, and can't cut this short.
     is_saved = save_on_leaving(app, place)
+    Stdout.write(unsent)  // On a frozen terminal, this may never return.
     exit_code(ending, is_saved)
   })
 

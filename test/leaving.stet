@@ -61,7 +61,6 @@ fn leave_a_frozen_terminal(meanwhile: Meanwhile) {
   _ = tasks.sleep(200ms)
   window.signal(:term)
   wait_until_saved("cargo 1 table")
-  window.thaw()
   window.watch(10s)
   window.expect_end(:terminate, 10s)
   if window.text().contains("One Van") { panic("{meanwhile}: the game is still on the screen") }

@@ -77,17 +77,11 @@ pub fn Window.resize(self, columns: Int, rows: Int) {
   if Exec.resize(@terminal, rows, columns) is not :done { panic("it can't be resized") }
 }
 
-// Stops the terminal's output as Ctrl-S does, though the game has turned that key off.
+// Fills the terminal's buffer with NULs, so that it takes no more output until it's next watched.
 pub fn Window.freeze(self) {
-  :ok(found) = Exec.modes(@terminal) else panic("its modes can't be read")
-  var modes = copy found
-  modes.set([:ixon], true)
-  if Exec.set_modes(@terminal, modes) is not :done { panic("its modes can't be set") }
-  @send("\x13")
-  _ = tasks.sleep(200ms)
+  fill = "dd if=/dev/zero of=/proc/{Exec.pid(@child)}/fd/1 bs=1 count=1000000 oflag=nonblock"
+  _ = shell("{fill}; sleep 0.1; {fill}; sleep 0.1; {fill} || true")
 }
-
-pub fn Window.thaw(self) { @send("\x11") }
 
 // The two ways to leave that aren't keys.
 pub table Exit | signal: SignalKind {
