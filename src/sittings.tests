@@ -12,6 +12,7 @@ import ./saved { SavedGame }
 
 const usual_file = "/home/mira/.local/state/one-van/save"
 const down = "\x1b[B"
+const backspace = "\x7f"
 const escape = "\x1b"
 const ctrl_c = "\x03"
 const ctrl_r = "\x12"
@@ -270,6 +271,25 @@ test "undo case 7: Ctrl-U on an empty cargo can't clear another window's" with s
     expect leave(a, "tab{quit}") == 0
     expect leave(b, "{ctrl_u}{quit}") == 0
     expect screen(open()).contains("│   t a b · ")
+  })
+}
+
+test "leaving case 4: a slip that I took back leaves another window's cargo alone" with scenarios {
+  on_machine(() => {
+    (a, b) = (open(), open())
+    expect leave(a, "stablelam{quit}") == 0
+    expect leave(b, "x{each(ctrl_z, backspace)}{quit}") == 0
+    expect read_file(usual_file) == file_of(["current 1", "cargo 1 stablelam"])
+  })
+}
+
+test "leaving case 5: taking back a change that was saved is written" with scenarios {
+  on_machine(() => {
+    (a, b) = (open(), open())
+    _ = press(b, "x{escape}")
+    expect leave(a, "stablelam{quit}") == 0
+    expect leave(b, "\r{ctrl_z}{quit}") == 0
+    expect read_file(usual_file) == file_of(["current 1"])
   })
 }
 
