@@ -42,7 +42,8 @@ data Page {
   cursor: Size = 0,
   sent: List<List<Letter>> = [],
   earlier: List<(List<Letter>, Size)> = [],
-  is_changed: Bool = false,
+  last_saved: List<Letter> = [],  // or else started with
+  has_failed_to_save: Bool = false,
 }
 
 // The model's file holds every load that any window has saved, the earliest first.
@@ -60,14 +61,19 @@ data Model {
 
 fn Model.save(edit self) {
   @has_notice = @is_disk_full
-  if @is_disk_full { return }
-  @archive.current = @current
+  if not @is_disk_full { @archive.current = @current }
   for number in 0..@pages.size {
     edit page = @pages[number]
     edit kept = @archive.pages[number]
-    for load in page.sent { kept.sent.push_unique(load) }
-    if page.is_changed { (kept.cargo, kept.cursor) = (page.cargo, page.cargo.size) }
-    page.is_changed = false
+    if not @is_disk_full {
+      for load in page.sent { kept.sent.push_unique(load) }
+    }
+
+    if page.cargo == page.last_saved and not page.has_failed_to_save { continue }
+    page.has_failed_to_save = @is_disk_full
+    if @is_disk_full { continue }
+    page.last_saved = page.cargo
+    (kept.cargo, kept.cursor) = (page.cargo, page.cargo.size)
   }
 }
 
@@ -93,16 +99,14 @@ fn Model.insert(edit self, word: [Letter]) {
     page.cursor += 1
   }
 
-  page.is_changed = true
   @screen = :packing
 }
 
 fn Model.press(edit self, key: Key) {
   (number, screen, was) = (@current, @screen, copy @pages[@current])
   @obey(key)
-  if @pages[number].cargo != was.cargo {
-    @pages[number].is_changed = true
-    if key is not :undo { @pages[number].earlier.push((was.cargo, was.cursor)) }
+  if @pages[number].cargo != was.cargo and key is not :undo {
+    @pages[number].earlier.push((was.cargo, was.cursor))
   }
 
   has_gone_on = key is :enter and screen is :receipt | :answer
@@ -169,7 +173,8 @@ fn Game.new() -> Game {
 }
 
 fn Game.open(file: Str, archive: Archive) -> Game {
-  model = Model { pages: archive.pages, current: archive.current, archive }
+  pages = archive.pages.map(page => Page { ..page, last_saved: page.cargo })
+  model = Model { pages, current: archive.current, archive }
   Game { app: App.new(game_in(file)), session: ui.Session.new((80, 24)), model, file }
 }
 
@@ -417,7 +422,7 @@ test "whatever is pressed, each best result is the shortest load that was sent o
 type Turn = play(Step) | switch_window | crash | fill_or_free_disk
 type Turns = List<Turn> where it.size <= 30
 
-test "two windows on one file follow the rules, through crashes and a full disk" (turns: Turns) {
+fn play_in_two_windows(turns: [Turn]) {
   var game = Game.new(), other = copy game
   for turn in turns {
     match turn {
@@ -433,6 +438,34 @@ test "two windows on one file follow the rules, through crashes and a full disk"
     game.expect_agreement()
     if game.model.has_quit { return }
   }
+}
+
+test "two windows on one file follow the rules, through crashes and a full disk" (turns: Turns) {
+  play_in_two_windows(turns)
+}
+
+// With so few kinds of edit, a cargo often comes back to the letters that it had.
+type Slip = type_x | erase | clear | take_back | save | save_on_full_disk | save_and_switch
+type Slips = List<Slip> where it.size <= 16
+
+fn turns_for(slip: Slip) -> List<Turn> {
+  menu = Turn.play(:key(:escape))
+  match slip {
+    :type_x => [:play(:letter('x'))]
+    :erase => [:play(:key(:backspace))]
+    :clear => [:play(:key(:clear))]
+    :take_back => [:play(:key(:undo))]
+    :save => [menu, menu]
+    :save_on_full_disk => [:fill_or_free_disk, menu, menu, :fill_or_free_disk]
+    :save_and_switch => [menu, menu, :switch_window]
+  }
+}
+
+test "it's the letters that decide whether a cargo is written, however they came about" (
+  slips: Slips,
+) {
+  theirs: List<Turn> = [:play(:word(0))] + turns_for(:save_and_switch)
+  play_in_two_windows(theirs + slips.flat_map(turns_for) + turns_for(:save))
 }
 
 test "every key does what it should on every screen, of the first move, a middle one and the last" {
