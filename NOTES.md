@@ -1,7 +1,7 @@
 # Notes
 
 ## Open questions
-- Should a change that's been taken back still count for saving? It does, as a letter that's typed and erased does. So typing a letter and pressing Ctrl-Z writes this window's cargo over what another window saved for that move.
+None.
 
 ## Rules that must always hold
 1. An item counts as packed when all its letters appear in the cargo from left to right, and only then.
@@ -21,6 +21,7 @@
 15. Ctrl-Z straight after a change gives exactly the cargo and cursor from just before it.
 16. Taking back every change on a move gives the cargo that this window started with.
 17. However I leave, short of a kill or a crash, every change that I've seen is saved, if the file can be written in time.
+18. While a window's saves work, a cargo that's the same as at its previous save (at first, its start) never replaces the file's.
 
 ## Other rules
 - Every move is open from the start.
@@ -33,9 +34,8 @@
 - Going on from the last move opens the menu, which totals the best results once every move has one.
 - The van isn't drawn in a window under 48 columns or 17 rows. A message asks for a larger one, and the keys still work.
 - Under 80 columns, a line that doesn't fit ends in an ellipsis. That can hide the best result on the status line, the last things on the curb, or Ctrl-R and Ctrl-Z on the help line.
-- For saving, a cargo counts as changed after any change, and after Ctrl-Z takes one back, even if it ends up as it was. Ctrl-U on an empty cargo doesn't count, and nor does Ctrl-R when the cargo is the best already.
 - With nothing to take back, Ctrl-Z leaves a refusal, a receipt or an answer up.
-- If the file is deleted during play, the next save writes every best, but only the cargoes that have changed since the last save.
+- If the file is deleted during play, the next save writes every best, but only the cargoes that it would have written anyway.
 - Choosing a move in the menu isn't saved until the next save. Leaving from the menu saves the selected move as the current one.
 - A save waits 3 seconds for another window's to finish, and then counts as failed.
 - With no `--save`, XDG_STATE_HOME or HOME, or with a file in the way of the save's folder, a new game starts and its saves fail.

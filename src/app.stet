@@ -47,16 +47,21 @@ pub type Screen =
 // How the latest save went, unless another is due before the next screen is drawn.
 pub type Saving = done | due | failed(reason: Text)
 
+// What became of a move's cargo at this window's last save. The game's state is copied for each
+// key, and Frozen lets those copies share the letters.
+pub type LastSave =
+  | kept(Frozen<List<Letter>>)  // Until the first save, these are the letters that it started with.
+  | missed  // A save that failed tried to write it, so the file may have the old one or the new.
+
 pub type App {
   pub readonly puzzles: List<Puzzle>,
   pub readonly current: Size = 0,
   pub readonly screen: Screen = :packing,
   // The moves whose saved best doesn't pack, until the player has been told.
   pub readonly dropped: List<Size> = [],
-  // The moves whose cargo this window has changed since it started or last saved.
-  pub readonly changed: Set<Size> = Set(),
+  pub readonly last_saves: List<LastSave>,  // one for each move
   pub readonly saving: Saving = :done,
-} where current < puzzles.size
+} where current < puzzles.size and last_saves.size == puzzles.size
   // A receipt or an answer is only for a cargo that holds everything, and that has been counted.
   claim if @screen is :receipt | :answer {
     puzzle = @puzzles[@current]
@@ -81,16 +86,11 @@ pub type App {
   }
   // Only a save can meet the need for one, clear its notice, or make a change count as saved.
   claim every method except [record_save] {
-    (@saving is :due or @saving == old @saving)
-      and every number in old @changed { @changed.has(number) }
+    (@saving is :due or @saving == old @saving) and @last_saves == old @last_saves
   }
-  // A cargo counts as changed only by an edit to it, and nothing else changes one.
-  claim every method except [record_save] {
-    every number in @changed { number == old @current or (old @changed).has(number) }
-  }
-  claim every method except [edit_cargo, recall_best, undo, record_save] {
-    @changed == old @changed
-      and every number in 0..@puzzles.size { @puzzles[number].line == (old @puzzles)[number].line }
+  // Only an edit changes a cargo.
+  claim every method except [edit_cargo, recall_best, undo] {
+    every number in 0..@puzzles.size { @puzzles[number].line == (old @puzzles)[number].line }
   }
 
 // Whatever is done to one move, every other keeps its cargo, its cursor and its best result.
@@ -118,7 +118,7 @@ spec fn keeps_best_honest(was: App, now: App) -> Bool {
 
 pub fn App.new(game: SavedGame = SavedGame.new()) -> App {
   claim result.current == game.current and result.screen is :packing
-  claim result.changed.is_empty() and result.saving is :done
+  claim result.saving is :done and result.is_all_saved()
   claim result.puzzles.size == game.moves.size and every number in 0..game.moves.size {
     result.puzzles[number].move == moves.all[number]
       and is_resumed(result.puzzles[number], game.moves[number])
@@ -133,7 +133,8 @@ pub fn App.new(game: SavedGame = SavedGame.new()) -> App {
     if kept.best is not none and puzzles[number].trip.best is none { dropped.push(number) }
   }
 
-  App { puzzles, current: game.current, dropped }
+  last_saves = game.moves.map(kept => LastSave.kept(Frozen.of(kept.cargo)))
+  App { puzzles, current: game.current, dropped, last_saves }
 }
 
 pub fn App.dismiss_dropped(edit self) {
@@ -148,14 +149,8 @@ pub fn App.edit_cargo(edit self, change: Edit) {
   claim @screen is :packing and @current == old @current
   claim is_edited((old self).puzzle().line, change, @puzzle().line)
   claim is_remembered((old self).puzzle().line, @puzzle().line)
-  claim @changed.has(@current)
-    == ((old @changed).has(@current) or @puzzle().line.letters != (old self).puzzle().line.letters)
 
-  // No edit replaces letters, so the size tells whether they've changed, with no copy to compare.
-  edit line = @puzzles[@current].line
-  size_before = line.letters.size
-  line.apply(change)
-  if line.letters.size != size_before { @changed.add(@current) }
+  @puzzles[@current].line.apply(change)
   @screen = :packing
 }
 
@@ -169,24 +164,17 @@ pub fn App.recall_best(edit self) {
     identical(self, old self)
   }
 
-  claim @changed.has(@current)
-    == ((old @changed).has(@current) or @puzzle().line.letters != (old self).puzzle().line.letters)
-
   edit puzzle = @puzzles[@current]
   best = puzzle.trip.best else return
-  if best != puzzle.line.letters { @changed.add(@current) }
   puzzle.line.replace_all(best)
   @screen = :packing
 }
 
-// Takes back the latest change on this move, if there is one. That may be from before the last
-// save, so the cargo has to be saved again.
+// Takes back the latest change on this move, if there is one.
 pub fn App.undo(edit self) {
   claim @current == old @current and @puzzle().trip == (old self).puzzle().trip
   claim if (old self).puzzle().line.past().size > 0 {
-    is_taken_back((old self).puzzle().line, @puzzle().line)
-      and @screen is :packing
-      and @changed.has(@current)
+    is_taken_back((old self).puzzle().line, @puzzle().line) and @screen is :packing
   } else {
     identical(self, old self)
   }
@@ -194,7 +182,6 @@ pub fn App.undo(edit self) {
   edit line = @puzzles[@current].line
   if not line.can_undo() { return }
   line.undo()
-  @changed.add(@current)
   @screen = :packing
 }
 
@@ -263,20 +250,40 @@ pub fn App.next_move(edit self) {
   @saving = :due
 }
 
-// After a failure, the changes are kept for the next save.
+// Whether the next save puts this move's cargo in place of the file's.
+fn App.writes_cargo(self, number: Size) -> Bool {
+  require number < @puzzles.size
+
+  match @last_saves[number] {
+    :kept(letters) => letters.value != @puzzles[number].line.letters
+    :missed => true
+  }
+}
+
+pub spec fn App.is_all_saved(self) -> Bool {
+  every number in 0..@puzzles.size {
+    @last_saves[number] is :kept(letters) and letters.value == @puzzles[number].line.letters
+  }
+}
+
+// After a failure, the next save writes each cargo that this one tried to.
 pub fn App.record_save(edit self, failure: Text?) {
-  claim identical(self, App { ..old self, changed: @changed, saving: @saving })
+  claim identical(self, App { ..old self, last_saves: @last_saves, saving: @saving })
   claim if failure is some(reason) {
-    @saving == :failed(reason) and @changed == old @changed
+    @saving == :failed(reason) and every number in 0..@puzzles.size {
+      was = (old @last_saves)[number]
+      @last_saves[number] == if (old self).writes_cargo(number) { LastSave.missed } else { was }
+    }
   } else {
-    @saving is :done and @changed.is_empty()
+    @saving is :done and @is_all_saved()
   }
 
-  if failure is some(reason) {
-    @saving = :failed(reason)
-  } else {
-    (@saving, @changed) = (:done, Set())
-  }
+  @last_saves = List.filled_by(@puzzles.size, number => {
+    if not @writes_cargo(number) { return @last_saves[number] }
+    if failure is none { LastSave.kept(Frozen.of(@puzzles[number].line.letters)) } else { :missed }
+  })
+
+  @saving = if failure is some(reason) { :failed(reason) } else { :done }
 }
 
 // Returns what to save, given what the file holds now, which may be another window's work.
@@ -289,7 +296,7 @@ pub fn App.merged_into(self, file: SavedGame) -> SavedGame {
   merged = List.filled_by(@puzzles.size, number => {
     (puzzle, kept) = (@puzzles[number], file.moves[number])
     SavedMove {
-      cargo: if @changed.has(number) { puzzle.line.letters } else { kept.cargo },
+      cargo: if @writes_cargo(number) { puzzle.line.letters } else { kept.cargo },
       best: best_to_keep(puzzle.trip, kept.best),
     }
   })
@@ -312,7 +319,9 @@ pub spec fn is_merged(app: App, was: SavedGame, now: SavedGame) -> Bool {
     and now.moves.size == app.puzzles.size
     and every number in 0..app.puzzles.size {
       (puzzle, earlier, later) = (app.puzzles[number], was.moves[number], now.moves[number])
-      later.cargo == (if app.changed.has(number) { puzzle.line.letters } else { earlier.cargo })
+      is_as_saved =
+        app.last_saves[number] is :kept(letters) and letters.value == puzzle.line.letters
+      later.cargo == (if is_as_saved { earlier.cargo } else { puzzle.line.letters })
         and is_best_kept(puzzle.trip, earlier.best, later.best)
     }
 }
@@ -324,6 +333,26 @@ spec fn is_best_kept(trip: Trip, earlier: List<Letter>?, later: List<Letter>?) -
     and if trip.best is some(ours) { theirs.size <= ours.size }
 
   later == if stays { earlier } else { trip.best }
+}
+
+// A slip that was taken back harms nobody. If a window's save worked, and a cargo is now as it was
+// then, the next save leaves the file's alone, whatever was done in between.
+pub proof fn the_same_cargo_replaces_nothing(
+  earlier: App,
+  now: App,
+  file: SavedGame,
+  number: Size,
+) {
+  require file.moves.size == now.puzzles.size and number < now.puzzles.size
+  require earlier.is_all_saved() and now.last_saves == earlier.last_saves
+  claim if now.merged_into(file) returns merged {
+    letters = now.puzzles[number].line.letters
+    if letters == earlier.puzzles[number].line.letters {
+      merged.moves[number].cargo == file.moves[number].cargo
+    } else {
+      merged.moves[number].cargo == letters
+    }
+  }
 }
 
 // Nobody's result is lost by a save. If this window or the file had a best that packs, then the

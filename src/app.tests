@@ -55,7 +55,7 @@ fn cargo_after_merging(app: App) -> Text {
   packing.spelled(app.merged_into(file_with("theirs", "")).moves[0].cargo)
 }
 
-test "clearing is a change, and so is an edit that's undone" {
+test "clearing is written, but a letter that's erased and typed again isn't" {
   var app = App.new(file_with("lamp", ""))
   app.edit_cargo(:clear)
   expect cargo_after_merging(app) == ""
@@ -63,7 +63,22 @@ test "clearing is a change, and so is an edit that's undone" {
   app = App.new(file_with("lamp", ""))
   app.edit_cargo(:erase_left)
   app.edit_cargo(:insert(['p']))
+  expect cargo_after_merging(app) == "theirs"
+}
+
+test "a cargo that a failed save tried to write is written as it stands, until a save works" {
+  var app = App.new(file_with("lamp", ""))
+  app.record_save("the disk is full")
+  expect cargo_after_merging(app) == "theirs"
+
+  app.edit_cargo(:erase_left)
+  app.record_save("the disk is full")
+  app.undo()
+  if each(false, true) { app.record_save("the disk is full") }
   expect cargo_after_merging(app) == "lamp"
+
+  app.record_save(none)
+  expect cargo_after_merging(app) == "theirs"
 }
 
 test "clearing an empty cargo isn't a change" {
