@@ -37,6 +37,33 @@ fn paste_twice(on_last_move: Bool) {
   window.quit()
 }
 
+// Where a paste can find a long cargo: the keys that lead there and what they show, and then the
+// keys that follow the paste and what those show.
+table Place    | keys_before: Str | shown: Str  | keys_after: Str | letters_after: Size {
+  at_the_start | "\x1b[Hx"        | "x z z"     | ""              | 2 * size + 1
+  other_move   | "\x1b\x1b[B\r"   | "2/12"      | ""              | size
+  receipt      | "stablamep\r"    | "too many"  | "\x1bx"         | size + 10
+  menu         | "\x1b"           | "All moves" | "\rx"           | size + 1
+}
+
+// Wherever it goes, a paste takes about as long as both halves do into an empty van.
+fn paste_beside_a_long_cargo() {
+  var empty = new_game(on_last_move: false)
+  whole = time_to_show(edit empty, pasted("z".repeat(2 * size)), "Letters {2 * size}")
+  empty.quit()
+
+  paste = pasted("z".repeat(size))
+  for place in Place.all {
+    var window = new_game(on_last_move: false)
+    _ = time_to_show(edit window, paste, "Letters {size}")
+    _ = time_to_show(edit window, place.keys_before, place.shown)
+    keys = paste + place.keys_after
+    _ = time_to_show(edit window, keys, "Letters {place.letters_after}", limit: whole * 4 + 3s)
+    window.quit()
+  }
+}
+
 fn main() {
+  paste_beside_a_long_cargo()
   for on_last_move in [false, true] { paste_twice(on_last_move) }
 }
