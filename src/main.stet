@@ -10,6 +10,7 @@ import terminal
 import extra/term_ui as ui
 import ./app { App }
 import ./output { Backlog, NeverBlocking, Unsent }
+import ./pastes { Input, Lookahead, WholePastes }
 import ./save_file { NotASavedGame, SaveFile }
 import ./saved { SavedGame }
 import ./view
@@ -59,9 +60,11 @@ fn save_and_show(edit app: App, place: SaveFile?) {
 // Runs the view until it ends. Also returns the output that the terminal has yet to be sent.
 fn play(edit app: App, place: SaveFile?, screen: terminal.Screen) -> (ui.Ending, List<u8>) {
   with Unsent = Backlog.new(), Stdout = NeverBlocking {}, ScreenIo = screen.io() {
-    ending = ui.run(edit app, screen_options, (edit draft, edit provider) => {
-      with ui.View = edit provider { save_and_show(edit draft, place) }
-    })
+    ending = with Input = Lookahead.new(), ScreenIo = WholePastes {} {
+      ui.run(edit app, screen_options, (edit draft, edit provider) => {
+        with ui.View = edit provider { save_and_show(edit draft, place) }
+      })
+    }
 
     (ending, Unsent.all())
   }

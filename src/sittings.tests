@@ -293,6 +293,38 @@ test "leaving case 5: taking back a change that was saved is written" with scena
   })
 }
 
+test "a paste is one change, however it's split, and the keys around it aren't held up"
+    with scenarios {
+  on_machine(() => {
+    window = open()
+    keys = "ta\x1b[200~bl\x1b[201~e\x1b[200~lamp\x1b[201~"
+    for size in 1..keys.size {
+      // Esc alone would be a key.
+      if keys[size - 1] == escape[0] { continue }
+      window.type_text(keys[..size])
+      scenarios.wait(100ms)
+      if size > keys.size - 10 { expect screen(window).contains("│   t a b l e · ") }
+      window.resize(80, 24 + size % 2)
+      scenarios.wait(100ms)
+      window.resize(80, 24)
+      expect press(window, keys[size..]).contains("│   t a b l e l a m p  │")
+      expect press(window, ctrl_z).contains("│   t a b l e · ")
+      expect press(window, ctrl_u).contains("Letters 0")
+    }
+  })
+}
+
+test "a signal inside a paste whose end never arrives saves what came before it" with scenarios {
+  on_machine(() => {
+    window = open()
+    expect press(window, "table\x1b[200~sta").contains("Letters 5")
+    _ = press(window, "ble{ctrl_c}")
+    expect window.exit_code() is none
+    window.signal(:term)
+    expect window.wait_for_exit(1s) == 143 and saved_cargo() == "table"
+  })
+}
+
 test "a file that can't be read is refused" with scenarios {
   on_machine(() => {
     write_file("game", file_of(["current 1"]))
