@@ -12,7 +12,7 @@ pub const ctrl_z = "\x1a"
 pub type Window { child: exec.Child, terminal: net.ConnId, screen: tui.Pane }
 
 // Each script starts in an empty folder. Its windows share the saved game that's made there.
-pub fn Window.open() -> Window {
+pub fn Window.open(save: Text? = none) -> Window {
   program = settings.program("PROGRAM") else panic("PROGRAM isn't set")
   options = exec.Start {
     input: :terminal,
@@ -23,7 +23,9 @@ pub fn Window.open() -> Window {
     settings: [exec.EnvVar { name: "XDG_STATE_HOME", value: "state" }],  // Spares the user's game.
   }
 
-  :started(child) = exec.start(program, options) else panic("it didn't start")
+  var words = program.words()
+  if save is some(file) { words.append(["--save", file]) }
+  :started(child) = exec.start(exec.any_command(words), options) else panic("it didn't start")
   terminal = Exec.stream(child, :input) else panic("it has no terminal")
   var window = Window { child, terminal, screen: tui.Pane.new(80, 24, 0) }
   window.wait_for("Target")
@@ -108,6 +110,14 @@ pub fn Window.signal(self, kind: SignalKind) {
 pub fn Window.expect_end(self, exit: Exit, limit: Duration) {
   ending = tasks.limit_waits(limit, () => exec.wait_for_end(@child))
   if ending != :killed(exit.signal.number) { panic("{exit} should end it, but it's {ending}") }
+}
+
+// Leaves by Ctrl-C, and returns the lines that are then on the shell's screen.
+pub fn Window.interrupt(edit self) -> List<Text> {
+  @send("\x03")
+  @watch(10s)
+  if exec.wait_for_end(@child) is not :exited(130) { panic("it didn't end by Ctrl-C") }
+  @text().trim().lines().map(line => copy line)
 }
 
 pub fn Window.quit(self) {
