@@ -2,15 +2,37 @@
 // files, so it can't show a reason that comes from those.
 import ./window { Window, shell }
 
-// The leaving ticket's case 7.
-fn main() {
-  _ = shell("echo milk > list.txt")
-  var window = Window.open(save: "list.txt/x")
+const usual_file = "state/one-van/save"
+
+// Where something is in the way, and of which save. The first row is the leaving ticket's case 7.
+table Place    | obstacle: Str    | save: Str {
+  parent       | "list.txt"       | "list.txt/x"
+  grandparent  | "list.txt"       | "list.txt/x/y"
+  in_a_folder  | "state/list.txt" | "state/list.txt/x"
+  and_back     | "list.txt"       | "list.txt/../x"
+  usual_folder | "state/one-van"  | usual_file
+}
+
+table Obstacle | command: Str {
+  file         | "cp milk"
+  link         | "ln -s \"$PWD/milk\""
+  pipe         | "mkfifo"
+}
+
+fn save_past(obstacle: Obstacle, place: Place) {
+  _ = shell("rm -rf state list.txt; mkdir state; echo milk > milk")
+  _ = shell("{obstacle.command} {place.obstacle}")
+  var window = Window.open(save: if place.save == usual_file { none } else { place.save })
   window.send("stablamep\r")
   window.wait_for("A perfect load!")
-  window.wait_for("Not saved:")
   if not window.text().contains("Not saved: it isn't a folder\n") { panic("{window.text()}") }
   lines = window.interrupt()
-  if lines != ["one-van: list.txt/x: Not saved: it isn't a folder"] { panic("it said {lines}") }
-  if shell("cat list.txt") != "milk\n" { panic("list.txt has changed") }
+  if lines != ["one-van: {place.save}: Not saved: it isn't a folder"] { panic("it said {lines}") }
+  _ = shell("test -p {place.obstacle} || test \"$(cat {place.obstacle})\" = milk")
+}
+
+fn main() {
+  for obstacle in Obstacle.all {
+    for place in Place.all { save_past(obstacle, place) }
+  }
 }
