@@ -36,6 +36,9 @@ fn game_in(contents: [u8]?) -> SavedGame {
 
 // Windows take turns, so each merges its work with all that the others have saved.
 fn SaveFile.write(self, app: App) {
+  // If a file has the folder's name, `make_folders` would look at it, which the limits deny.
+  if Fs.stat_path(:path(@path)) is :failed(:not_folder) { fail io.error(@path, :not_folder) }
+
   io.make_folders(@folder)
   io.update(@path, wait: longest_wait, contents => {
     // Failing leaves the file as it is, so one that isn't a saved game is never changed.
@@ -49,7 +52,7 @@ fn SaveFile.write(self, app: App) {
 // time by which the whole program ends.
 pub fn save(app: App, place: SaveFile?) -> Text? {
   claim if result is none { io.update returned _ }
-  claim never uses files except [io.make_folders, io.update]
+  claim never uses files except [Fs.stat_path, io.make_folders, io.update]
 
   file = place else return "neither XDG_STATE_HOME nor HOME is set"
   tasks.uncanceled(forever, () => file.write(app)) catch e {

@@ -17,6 +17,7 @@ pub fn Window.open(save: Text? = none) -> Window {
   options = exec.Start {
     input: :terminal,
     output: :terminal,
+    error: :terminal,
     rows: 24,
     columns: 80,
     input_permit: exec.any_input(),
