@@ -74,6 +74,15 @@ test "the receipt compares the load with the shortest" {
   expect screen_after("tablelampstable\r").contains("6 letters too many")
 }
 
+fn pasted(text: Str) -> Text { "\x1b[200~{text}\x1b[201~" }
+
+test "leaving case 8: a receipt's numbers and bars line up for 10,000 letters" {
+  screen = screen_after("{pasted("z".repeat(10_000))}stablamep\r")
+  expect screen.contains(" Your load        10009 ■")
+  expect screen.contains(" Shortest possible    9 ■")
+  expect screen.contains(" With no sharing     15 ■")
+}
+
 test "a shortest load is shown only on request, after a van has left" {
   expect not screen_after(each("?", "table\r?", "stablelamp\r")).contains("A shortest load")
   screen = screen_after("stablelamp\r?")
