@@ -83,6 +83,31 @@ test "leaving case 8: a receipt's numbers and bars line up for 10,000 letters" {
   expect screen.contains(" With no sharing     15 ■")
 }
 
+// The column just after each of these numbers, in the row that has its title.
+fn ends_of(screen: Str, rows: [(Str, Int)]) -> Set<Int> {
+  Set.of(rows.map(((title, number)) => {
+    line = screen.lines().first_where(line => line.contains(title)) else panic("it has no {title}")
+    at = line.bytes.find_last_bytes("{number} ") else panic("{line} has no {number}")
+    line[..at].char_count() + "{number}".size
+  }))
+}
+
+test "on the receipt and in the menu, the numbers end in one column for a load of any length" {
+  size = Int(10).pow(each(1..=6)) - each(1, 0)
+  keys = "{pasted("z".repeat(size - 9))}stablamep\r"
+  receipt = screen_after(keys)
+  bars = [("Your load", size), ("Shortest possible", 9), ("With no sharing", 15)]
+  expect ends_of(receipt, bars).size == 1
+  expect bars.all(((_, number)) => receipt.contains("{number} ■"))
+  if size < 10_000 { expect receipt.contains(" Shortest possible   9 ■") }
+
+  menu = screen_after("{keys}\rkettleladleplatter\r\r{escape}")
+  expect ends_of(menu, [("The first trip", size), ("Two kitchens", 18)]).size == 1
+  if size < 10_000 {
+    expect menu.contains(" 2  Two kitchens            11    18 +7")
+  }
+}
+
 test "a shortest load is shown only on request, after a van has left" {
   expect not screen_after(each("?", "table\r?", "stablelamp\r")).contains("A shortest load")
   screen = screen_after("stablelamp\r?")
