@@ -34,6 +34,7 @@ None.
 - Going on from the last move opens the menu, which totals the best results once every move has one.
 - The van isn't drawn in a window under 48 columns or 17 rows. A message asks for a larger one, and the keys still work.
 - Under 80 columns, a line that doesn't fit ends in an ellipsis. That can hide the best result on the status line, the last things on the curb, or Ctrl-R and Ctrl-Z on the help line.
+- The receipt's three numbers end in one column, and its bars start in one. That column is four wide, unless a load needs more, and so is the menu's column of best results.
 - With nothing to take back, Ctrl-Z leaves a refusal, a receipt or an answer up.
 - If the file is deleted during play, the next save writes every best, but only the cargoes that it would have written anyway.
 - Choosing a move in the menu isn't saved until the next save. Leaving from the menu saves the selected move as the current one.

@@ -2,13 +2,16 @@
 import extra/term_ui as ui
 import extra/tui { Style }
 import ./app { App, Puzzle }
-import ./styles { bold, good }
+import ./styles { bold, column_width, good }
 import ./trip { Trip }
 
 pub fn show(edit app: App) {
   ui.label("{"Move".pad_start(8).pad_end(24)}Target  Your best", style: bold)
-  selected =
-    ui.list("moves", app.puzzles.size, app.current, number => row(number, app.puzzles[number]))
+  width = column_width(app.puzzles.filter_map(puzzle => puzzle.trip.best?.size))
+  selected = ui.list("moves", app.puzzles.size, app.current, number => {
+    row(number, app.puzzles[number], width)
+  })
+
   app.select(selected)
   ui.text(summary(app.puzzles), style: bold)
   if ui.is_pressed(:enter, help: "pack this move") or ui.is_pressed(:escape) {
@@ -18,17 +21,18 @@ pub fn show(edit app: App) {
   if ui.is_pressed(:char('q'), help: "quit") { ui.quit() }
 }
 
-fn row(number: Size, puzzle: Puzzle) {
+fn row(number: Size, puzzle: Puzzle, best_width: Size) {
   name = "{"{number + 1}".pad_start(2)}  {puzzle.move.title}"
   target = "{puzzle.trip.target()}"
   style = if puzzle.trip.is_perfect() { good } else { Style {} }
-  ui.label("{name.pad_end(24)}{target.pad_start(6)}  {best_result(puzzle.trip)}", style: style)
+  best = best_result(puzzle.trip, best_width)
+  ui.label("{name.pad_end(24)}{target.pad_start(6)}  {best}", style: style)
 }
 
-fn best_result(trip: Trip) -> Text {
+fn best_result(trip: Trip, width: Size) -> Text {
   best = trip.best else return ""
   mark = if trip.is_perfect() { "★" } else { "+{best.size - trip.target()}" }
-  "{"{best.size}".pad_start(4)} {mark}"
+  "{"{best.size}".pad_start(width)} {mark}"
 }
 
 fn summary(puzzles: [Puzzle]) -> Text {

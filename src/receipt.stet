@@ -2,7 +2,7 @@
 import extra/term_ui as ui
 import extra/tui { Run, Style }
 import ./packing { Letter, holds_all }
-import ./styles { bold, good, muted }
+import ./styles { bold, column_width, good, muted }
 import ./trip { Trip }
 
 pub fn show(trip: Trip, cargo: [Letter]) {
@@ -19,9 +19,11 @@ pub fn show(trip: Trip, cargo: [Letter]) {
   extra = cargo.size - trip.target()
   style = if extra == 0 { good } else { Style { color: :yellow, bold: true } }
   ui.label(verdict(extra), style: style)
-  bar("Your load", cargo.size, style)
-  bar("Shortest possible", trip.target(), good)
-  bar("With no sharing", trip.items.sum(item => item.word.size), muted)
+  unshared = trip.items.sum(item => item.word.size)
+  width = column_width([cargo.size, trip.target(), unshared])
+  bar("Your load", cargo.size, width, style)
+  bar("Shortest possible", trip.target(), width, good)
+  bar("With no sharing", unshared, width, muted)
 }
 
 table verdict(extra: Int) -> Text {
@@ -32,11 +34,11 @@ table verdict(extra: Int) -> Text {
 }
 
 // A bar has a block for each letter, as far as there's room.
-fn bar(title: Str, size: Size, style: Style) {
+fn bar(title: Str, size: Size, width: Size, style: Style) {
   ui.styled_text(
     [
       Run { text: title.pad_end(17) },
-      Run { text: "{size} ".pad_start(5), style: bold },
+      Run { text: "{size}".pad_start(width) + " ", style: bold },
       Run { text: "■".repeat(size), style },
     ],
     wraps: false,
