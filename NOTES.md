@@ -1,7 +1,7 @@
 # Notes
 
 ## Open questions
-None.
+- Should a save's folder that's a link to nowhere give "no such file or folder"? It gives "access is denied", and a line about the limits on leaving, since the game may not look at the link.
 
 ## Rules that must always hold
 1. An item counts as packed when all its letters appear in the cargo from left to right, and only then.
@@ -27,6 +27,7 @@ None.
 - Every move is open from the start.
 - Quitting doesn't ask first. Alt with a key counts as Esc and then that key, so while packing, Alt-Q quits at once and Alt-Backspace opens the menu.
 - The cargo has no limit on its length. The van has a slot for each letter of the target, stretches past that, and scrolls when it outgrows the window. The receipt and the answer don't scroll, and show its start.
+- A paste takes about as long as pasting the whole resulting cargo into an empty van.
 - Capitals are typed as lower-case letters. Other characters are ignored, in a paste too.
 - Ctrl-A and Ctrl-E are Home and End while packing. Ctrl-H is Backspace, since some terminals send that for it.
 - If a word can be read in several ways, a sturdy item's thread takes each letter at its first chance. A fragile item's takes its longest unbroken beginning, and the last of those if there's a tie.
@@ -38,8 +39,8 @@ None.
 - With nothing to take back, Ctrl-Z leaves a refusal, a receipt or an answer up.
 - If the file is deleted during play, the next save writes every best, but only the cargoes that it would have written anyway.
 - Choosing a move in the menu isn't saved until the next save. Leaving from the menu saves the selected move as the current one.
-- A save waits 3 seconds for another window's to finish, and then counts as failed.
-- With no `--save`, XDG_STATE_HOME or HOME, or with a file in the way of the save's folder, a new game starts and its saves fail.
+- A save waits 3 seconds for another window's to finish, and then counts as failed. That goes for the save on leaving too.
+- With no `--save`, XDG_STATE_HOME or HOME, or with a file in the way of the save's folder, a new game starts and its saves fail. For a file in the way, the reason is "it isn't a folder".
 - A folder, a pipe or a device isn't a saved game. Nor is a file with anything but the letters a to z in a cargo or a best.
 - A dropped best leaves the file at the next save. Several are listed as "move 2, move 5". A paste counts as a key for that notice.
 - A notice takes the place of the line under the title. One that needs a second row takes it from the van.

@@ -1,5 +1,7 @@
 # Reviews
 
+The four bugs below have since been mended, and the owner has settled the questions. README.md and NOTES.md say what holds today.
+
 ## 2027-01-07, at cf383af
 
 I played the built program on a pseudo-terminal and in tmux. Everything below starts on move 1 at 80 by 24, with `--save` naming a file that doesn't exist yet.
