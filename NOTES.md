@@ -1,27 +1,20 @@
 # Notes
 
-## Open questions
-- Should a save's folder that's a link to nowhere give "no such file or folder"? It gives "access is denied", and a line about the limits on leaving, since the game may not look at the link.
-
 ## Rules that must always hold
-1. An item counts as packed when all its letters appear in the cargo from left to right, and only then.
-2. A fragile item counts as packed when it appears with no gaps, and only then.
-3. The target is the true minimum: some load of that length packs everything, and no shorter one does.
-4. A thread never lies. It runs through cargo letters that spell its item, in order.
-5. The van never leaves anything behind, and never refuses a load that holds everything.
-6. My best result on a move is a load that I really sent, and it never gets worse. A saved best counts as sent only if it packs its move.
-7. A receipt is only for a cargo that holds everything, and a shortest load is shown only on request, from a receipt for that move.
-8. Each move keeps its cargo and its best result while another is being played.
-9. Once I've seen a receipt without "Not saved", every later start on that file shows a best at least that good, whatever crashed and whatever another window did.
-10. Every best that's shown packs its move, whatever the file says.
-11. A file that isn't a saved game is never changed.
-12. A crash at any moment leaves a file that opens, and loses only what was done since the last save.
-13. The file never holds a target or an answer, unless the player typed it.
-14. A failed save never stops play or holds back a van, and the next one that works includes all that was missed.
-15. Ctrl-Z straight after a change gives exactly the cargo and cursor from just before it.
-16. Taking back every change on a move gives the cargo that this window started with.
-17. However I leave, short of a kill or a crash, every change that I've seen is saved, if the file can be written in time.
-18. While a window's saves work, a cargo that's the same as at its previous save (at first, its start) never replaces the file's.
+1. An item counts as packed exactly when all its letters appear in the cargo from left to right, with no gaps if it's fragile.
+2. The target is the true minimum: some load of that length packs everything, and no shorter one does.
+3. A thread never lies. It runs through cargo letters that spell its item, in order.
+4. The van leaves exactly when it's sent with everything aboard, and only a van that leaves gets a receipt.
+5. The game never gives an answer away. A shortest load is shown only on request, from a receipt for that move, and the file holds no target or answer unless the player typed it.
+6. A best result packs its move, and never gets worse. It's a load that the player really sent, or a saved best that has been found to pack.
+7. Each move keeps its cargo and its best result while another is being played.
+8. Each Ctrl-Z gives exactly the cargo and cursor from just before the change that it takes back, so taking back every change on a move gives the cargo that the window started with.
+9. Once a receipt has been shown without "Not saved", every later start on that file shows a best at least that good, whatever crashed and whatever another window did.
+10. A file that isn't a saved game is never changed.
+11. A crash at any moment leaves a file that opens, and loses only what was done since the last save.
+12. A failed save never stops play or holds back a van, and the next one that works includes all that was missed.
+13. However the player leaves, short of a kill or a crash, every change that was shown is saved, if the file can be written in time.
+14. While a window's saves work, a cargo that's the same as at its previous save (at first, its start) never replaces the file's.
 
 ## Other rules
 - Every move is open from the start.
