@@ -2,6 +2,7 @@
 import sockets { FakeSignals }
 import system { FakeDisk, FakeEnv, FakeLog, FakeStdin, FakeStdout }
 import unix { FakeTerminal }
+import /test/keys { ctrl_c, quit }
 
 with Env = FakeEnv { vars: Map.of_pairs([("HOME", "/home/mira")]) },
   Fs, Disk, FileInfo, FileControl = FakeDisk.new(),
@@ -15,14 +16,14 @@ test "Esc and q quit, and the terminal is put back" {
   // If the key were lost, the program would rightly keep running.
   run_as_written()
   Stdin.after(1s, "lamp")
-  Stdin.after(2s, "\x1bq")
+  Stdin.after(2s, quit)
   expect main() == 0 and Terminal.mode is :normal
   expect Stdout.out.contains("The first trip")
 }
 
 test "Ctrl-C isn't a success" {
   run_as_written()
-  Stdin.after(1s, "\x03")
+  Stdin.after(1s, ctrl_c)
   expect main() == 130
 }
 

@@ -2,6 +2,7 @@
 // screen.
 import extra/term_ui as ui
 import extra/tui { Frame }
+import /test/keys { Key, pasted }
 import ./app { App, Screen }
 import ./moves
 import ./packing { Item, Letter, letters, spelled }
@@ -16,24 +17,6 @@ const perfect_loads: List<Text> = [
   "stcellolyreol", "fpstlaptopldersk", "taboplatesteacupr", "cameradiolanternt",
   "fporstemirrornamentit", "blafernscakettle",
 ]
-
-// Terminals differ in what they send for a key. These are from terminfo, with the commonest first.
-table Key   | spellings: [Str] {
-  backspace | ["\x7f", "\x08"]
-  delete    | ["\x1b[3~"]
-  clear     | ["\x15"]
-  recall    | ["\x12"]
-  undo      | ["\x1a"]
-  left      | ["\x1b[D", "\x1bOD"]
-  right     | ["\x1b[C", "\x1bOC"]
-  up        | ["\x1b[A", "\x1bOA"]
-  down      | ["\x1b[B", "\x1bOB"]
-  home      | ["\x1b[H", "\x1bOH", "\x1b[1~", "\x1b[7~"]
-  end       | ["\x1b[F", "\x1bOF", "\x1b[4~", "\x1b[8~"]
-  enter     | ["\r", "\x1bOM"]
-  escape    | ["\x1b"]
-  question  | ["?"]
-}
 
 // Unlike the game, the model remembers every load that was sent, and the whole cargo and cursor
 // from before each change.
@@ -195,7 +178,7 @@ fn Game.type_in(edit self, word: [Letter]) {
 
 // Only the letters count, and only while packing. So a pasted q or line break isn't a key.
 fn Game.paste(edit self, word: [Letter]) {
-  @session.send_keys("\x1b[200~{spelled(word).upper_ascii()}?\r\x1b[201~", uses_alt: false)
+  @session.send_keys(pasted("{spelled(word).upper_ascii()}?\r"), uses_alt: false)
   @model.insert(word)
 }
 

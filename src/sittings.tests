@@ -6,19 +6,14 @@ import extra/tui
 import server/scenarios {
   HostProcess, read_file, remove_file, set_disk_fault, start_command, write_file,
 }
+import /test/keys {
+  backspace, ctrl_c, ctrl_r, ctrl_u, ctrl_z, down, enter, escape, paste_start, pasted, quit, up,
+}
 import ./main
 import ./packing { letters, spelled }
 import ./saved { SavedGame }
 
 const usual_file = "/home/mira/.local/state/one-van/save"
-const down = "\x1b[B"
-const backspace = "\x7f"
-const escape = "\x1b"
-const ctrl_c = "\x03"
-const ctrl_r = "\x12"
-const ctrl_u = "\x15"
-const ctrl_z = "\x1a"
-const quit = "\x1bq"                // from the packing screen
 const leave_screen = "\x1b[?1049l"  // Tells the terminal to show the shell's screen again.
 
 fn on_machine(settings: [Str] = ["HOME=/home/mira"], scene: fn()) {
@@ -66,7 +61,7 @@ fn saved_cargo() -> Text {
 
 test "case 1: the game comes back as it was left" with scenarios {
   on_machine(() => {
-    expect leave(open(), "stablamep\r\rkettle{ctrl_c}") == 130
+    expect leave(open(), "stablamep{enter}{enter}kettle{ctrl_c}") == 130
     expect read_file(usual_file)
       == file_of(["current 2", "cargo 1 stablamep", "best 1 stablamep", "cargo 2 kettle"])
 
@@ -83,7 +78,7 @@ test "case 1: the game comes back as it was left" with scenarios {
 test "case 2: a van that has left survives a kill, and its answer isn't kept" with scenarios {
   on_machine(() => {
     first = open()
-    expect press(first, "stablelamp\r?").contains("A shortest load  lstablemp")
+    expect press(first, "stablelamp{enter}?").contains("A shortest load  lstablemp")
     kill(first)
     expect read_file(usual_file)
       == file_of(["current 1", "cargo 1 stablelamp", "best 1 stablelamp"])
@@ -100,7 +95,8 @@ test "case 3: Ctrl-R brings back a best from an earlier sitting" with scenarios 
   on_machine(() => {
     first = open()
     expect press(first, "tab{ctrl_r}").contains("│   t a b · ")
-    expect leave(first, "{ctrl_u}stablamep\r{escape}{ctrl_u}stablelamp\r{escape}{quit}") == 0
+    expect leave(first, "{ctrl_u}stablamep{enter}{escape}{ctrl_u}stablelamp{enter}{escape}{quit}")
+      == 0
 
     second = open()
     expect screen(second).contains("│   s t a b l e l a m p  │")
@@ -114,20 +110,23 @@ test "case 3: Ctrl-R brings back a best from an earlier sitting" with scenarios 
 test "case 4: two windows keep each other's work" with scenarios {
   on_machine(() => {
     (a, b) = (open(), open())
-    expect leave(a, "stablamep\r\rkettle{quit}") == 0
-    expect press(b, "stablelamp\r").contains("Your best 10")
+    expect leave(a, "stablamep{enter}{enter}kettle{quit}") == 0
+    expect press(b, "stablelamp{enter}").contains("Your best 10")
     expect leave(b, ctrl_c) == 130
 
     window = open()
     expect screen(window).contains("1/12") and screen(window).contains("Your best 9")
     expect screen(window).contains("│   s t a b l e l a m p  │")
-    expect press(window, "{escape}{down}\r").contains("│   k e t t l e · ")
+    expect press(window, "{escape}{down}{enter}").contains("│   k e t t l e · ")
   })
 }
 
 test "case 5: a best that was changed in the file is dropped, and nothing else" with scenarios {
   on_machine(() => {
-    expect leave(open(), "stablamep\r\r{escape}{down.repeat(3)}\rchervasete\r{ctrl_c}") == 130
+    expect leave(
+      open(),
+      "stablamep{enter}{enter}{escape}{down.repeat(3)}{enter}chervasete{enter}{ctrl_c}",
+    ) == 130
     honest = read_file(usual_file) else panic("it wasn't saved")
     write_file(usual_file, honest.replace("best 5 chervasete", "best 5 chervatsete"))
 
@@ -154,7 +153,7 @@ test "case 6: --save makes its folders, and leaves the usual file alone" with sc
   on_machine(() => {
     window = open("--save new/folder/theo")
     expect screen(window).contains("Letters 0") and read_file("new/folder/theo") is none
-    expect not press(window, "stablamep\r").contains("Not saved")
+    expect not press(window, "stablamep{enter}").contains("Not saved")
     expect read_file("new/folder/theo") is not none and read_file(usual_file) is none
   })
 }
@@ -163,9 +162,9 @@ test "case 7: a bad file that turns up is a failed save, until it's gone" with s
   on_machine(() => {
     first = open("--save game")
     write_file("game", "milk, eggs\n")
-    expect press(first, "stablamep\r").contains("A perfect load!")
+    expect press(first, "stablamep{enter}").contains("A perfect load!")
     expect screen(first).contains("Not saved: the file isn't a saved game\n")
-    expect press(first, "\r").contains("2/12") and screen(first).contains("Not saved:")
+    expect press(first, enter).contains("2/12") and screen(first).contains("Not saved:")
     expect read_file("game") == "milk, eggs\n"
     remove_file("game")
     expect not press(first, escape).contains("Not saved")
@@ -174,7 +173,7 @@ test "case 7: a bad file that turns up is a failed save, until it's gone" with s
     second = open("--save game")
     expect screen(second).contains("2/12")
     expect press(second, escape).contains(" 1  The first trip           9     9 ★")
-    expect press(second, "\x1b[A\r").contains("│   s t a b l a m e p  │")
+    expect press(second, "{up}{enter}").contains("│   s t a b l a m e p  │")
   })
 }
 
@@ -184,13 +183,13 @@ test "a full disk is shown on every screen, until a save includes all that was m
     window = open()
     _ = press(window, "lam{escape}")
     set_disk_fault(:full)
-    for keys in ["\rpstable\r", "?", "\r", "kettle\r", escape] {
+    for keys in ["{enter}pstable{enter}", "?", enter, "kettle{enter}", escape] {
       expect press(window, keys).contains("Not saved: the disk is full\n")
     }
 
     expect read_file(usual_file) == file_of(["current 1", "cargo 1 lam"])
     set_disk_fault(:ok)
-    expect press(window, "\r").contains("Not saved:")
+    expect press(window, enter).contains("Not saved:")
     expect not press(window, escape).contains("Not saved")
     expect read_file(usual_file)
       == file_of(["current 2", "cargo 1 lampstable", "best 1 lampstable", "cargo 2 kettle"])
@@ -200,9 +199,9 @@ test "a full disk is shown on every screen, until a save includes all that was m
 test "typing, a refused van and moving about the menu save nothing" with scenarios {
   on_machine(() => {
     window = open()
-    _ = press(window, "lamp\r")
+    _ = press(window, "lamp{enter}")
     expect read_file(usual_file) is none
-    _ = press(window, "{escape}{down}\rkettle")
+    _ = press(window, "{escape}{down}{enter}kettle")
     expect read_file(usual_file) == file_of(["current 1", "cargo 1 lamp"])
   })
 }
@@ -212,9 +211,9 @@ test "going on is saved, from the last move too" with scenarios {
     (number, load, next) = each((1, "stablamep", 2), (12, "blafernscakettle", 12))
     write_file(usual_file, file_of(["current {number}"]))
     window = open()
-    _ = press(window, "{load}\r")
+    _ = press(window, "{load}{enter}")
     remove_file(usual_file)
-    _ = press(window, "\r")
+    _ = press(window, enter)
     expect read_file(usual_file) == file_of(["current {next}", "best {number} {load}"])
   })
 }
@@ -224,7 +223,7 @@ test "a cargo that's been saved isn't written again over another window's" with 
     (a, b) = (open(), open())
     _ = press(a, "lamp{escape}")
     expect leave(b, "table{quit}") == 0
-    expect press(a, "\r").contains("│   l a m p · ") and leave(a, quit) == 0
+    expect press(a, enter).contains("│   l a m p · ") and leave(a, quit) == 0
     expect read_file(usual_file) == file_of(["current 1", "cargo 1 table"])
   })
 }
@@ -232,11 +231,11 @@ test "a cargo that's been saved isn't written again over another window's" with 
 test "undo case 6: each move remembers its own changes, until quitting" with scenarios {
   on_machine(() => {
     first = open()
-    expect press(first, "tab{escape}{down}\rke").contains("│   k e · ")
+    expect press(first, "tab{escape}{down}{enter}ke").contains("│   k e · ")
     expect press(first, ctrl_z.repeat(3)).contains("Letters 0   Target 11")
     menu = press(first, escape)
     expect press(first, ctrl_z) == menu
-    expect press(first, "\x1b[A\r").contains("│   t a b · ")
+    expect press(first, "{up}{enter}").contains("│   t a b · ")
     expect press(first, ctrl_z).contains("│   t a · ")
     expect leave(first, quit) == 0
     expect read_file(usual_file) == file_of(["current 1", "cargo 1 ta"])
@@ -250,7 +249,7 @@ test "undo case 6: each move remembers its own changes, until quitting" with sce
 test "Ctrl-Z never gives the terminal back to the shell" with scenarios {
   on_machine(() => {
     window = open()
-    _ = press(window, each("", "t", "\r", "stablamep\r", "stablamep\r?", "t{escape}"))
+    _ = press(window, each("", "t", enter, "stablamep{enter}", "stablamep{enter}?", "t{escape}"))
     expect press(window, ctrl_z.repeat(2)).contains("One Van for Both Households")
     expect not window.terminal_output().contains(leave_screen)
     expect leave(window, ctrl_c) == 130 and window.terminal_output().contains(leave_screen)
@@ -288,7 +287,7 @@ test "leaving case 5: taking back a change that was saved is written" with scena
     (a, b) = (open(), open())
     _ = press(b, "x{escape}")
     expect leave(a, "stablelam{quit}") == 0
-    expect leave(b, "\r{ctrl_z}{quit}") == 0
+    expect leave(b, "{enter}{ctrl_z}{quit}") == 0
     expect read_file(usual_file) == file_of(["current 1"])
   })
 }
@@ -297,7 +296,7 @@ test "a paste is one change, however it's split, and the keys around it aren't h
     with scenarios {
   on_machine(() => {
     window = open()
-    keys = "ta\x1b[200~bl\x1b[201~e\x1b[200~lamp\x1b[201~"
+    keys = "ta{pasted("bl")}e{pasted("lamp")}"
     for size in 1..keys.size {
       // Esc alone would be a key.
       if keys[size - 1] == escape[0] { continue }
@@ -317,7 +316,7 @@ test "a paste is one change, however it's split, and the keys around it aren't h
 test "a signal inside a paste whose end never arrives saves what came before it" with scenarios {
   on_machine(() => {
     window = open()
-    expect press(window, "table\x1b[200~sta").contains("Letters 5")
+    expect press(window, "table{paste_start}sta").contains("Letters 5")
     _ = press(window, "ble{ctrl_c}")
     expect window.exit_code() is none
     window.signal(:term)
@@ -357,9 +356,9 @@ test "a signal or the end of the input saves the game" with scenarios {
 test "with nowhere to save, the game is played, and leaving says that it's lost" with scenarios {
   on_machine(["HOME="], () => {
     window = open()
-    expect press(window, "stablamep\r").contains("A perfect load!")
+    expect press(window, "stablamep{enter}").contains("A perfect load!")
     expect screen(window).contains("Not saved: neither XDG_STATE_HOME nor HOME is set\n")
-    (keys, code) = each(("\r{quit}", 1), (copy ctrl_c, 130))
+    (keys, code) = each(("{enter}{quit}", 1), (copy ctrl_c, 130))
     expect leave(window, keys) == code
     expect window.stderr().contains("one-van: Not saved: neither XDG_STATE_HOME nor HOME is set")
   })
@@ -370,7 +369,7 @@ test "a receipt waits for its save, and a signal meanwhile loses nothing" with s
     window = open()
     _ = press(window, "stablamep")
     set_disk_fault(:slow(800ms))
-    expect not press(window, "\r").contains("A perfect load!")
+    expect not press(window, enter).contains("A perfect load!")
     if each(false, true) {
       window.signal(:term)
       expect window.wait_for_exit(10s) is not none
@@ -388,7 +387,7 @@ test "leaving case 1: a signal saves the game on a slow disk" with scenarios {
     window = open()
     _ = press(window, "stablamep")
     set_disk_fault(:slow(each(1500ms, 3s)))
-    window.type_text(each("\r", ""))
+    window.type_text(each(enter, ""))
     scenarios.wait(200ms)
     (signal, code) = each((SignalKind.hup, 129), (SignalKind.term, 143))
     window.signal(signal)
@@ -407,7 +406,7 @@ test "however and whenever I leave, a slow disk gets every change that I've seen
     set_disk_fault(:slow(sync_time))
 
     // The signal comes early or late in a save that's under way, or with none begun.
-    window.type_text(each("", "\r", escape, ctrl_c, quit))
+    window.type_text(each("", enter, escape, ctrl_c, quit))
     scenarios.wait(each(200ms, sync_time * 2))
     signal = each(SignalKind.term, :hup, :int, :quit)
     window.signal(signal)
@@ -418,7 +417,7 @@ test "however and whenever I leave, a slow disk gets every change that I've seen
 
 // Sends the load, and returns whether its receipt was seen with no notice.
 fn is_promised(window: HostProcess, load: Str) -> Bool {
-  window.type_text("{ctrl_u}{load}\r")
+  window.type_text("{ctrl_u}{load}{enter}")
   scenarios.wait(5s)
   shown = screen(window)
   shown.contains("Shortest possible") and not shown.contains("Not saved")
@@ -482,7 +481,7 @@ test "a window that's stuck in its save holds back no van, and nothing is lost" 
       operation,
       1m,
       () => {
-        stuck.type_text("stablelamp\r")
+        stuck.type_text("stablelamp{enter}")
         scenarios.wait(10s)  // The pause ends when this does.
       },
       _ => {
@@ -495,8 +494,8 @@ test "a window that's stuck in its save holds back no van, and nothing is lost" 
 
     if operation == 60 { expect meanwhile is none }  // So no operation was left out.
     some((other, was_saved)) = meanwhile else return
-    expect leave(stuck, "\rkettle{quit}") == 0
-    if not was_saved { expect not press(other, "\r").contains("Not saved") }
+    expect leave(stuck, "{enter}kettle{quit}") == 0
+    if not was_saved { expect not press(other, enter).contains("Not saved") }
     game = game_after_power_loss()
     expect game.moves[0].best == letters("stablamep") and game.moves[1].cargo == letters("kettle")
   })

@@ -1,16 +1,17 @@
 // Leaves the built program while it's busy, and checks what the next start finds.
 import tasks
 import unix { SignalKind }
-import ./window { Exit, Window, pasted, shell, wait_until_saved }
+import ./keys { backspace, ctrl_c, ctrl_l, ctrl_u, enter, escape, left, pasted, quit }
+import ./window { Exit, Window, shell, wait_until_saved }
 
 const cargo_size = 1_000_004
 
 // Keys that take far longer than a second in all. The first row is the leaving ticket's case 2.
-table Backlog | keys: Str | times: Size | letters_after: Size {
-  letters     | "a"       | 1000        | cargo_size + 1000
-  erasing     | "\x7f"    | 4000        | cargo_size - 4000
-  moving      | "\x1b[D"  | 1300        | cargo_size
-  saving      | "\x1b\r"  | 2000        | cargo_size
+table Backlog | keys: Str         | times: Size | letters_after: Size {
+  letters     | "a"               | 1000        | cargo_size + 1000
+  erasing     | backspace         | 4000        | cargo_size - 4000
+  moving      | left              | 1300        | cargo_size
+  saving      | "{escape}{enter}" | 2000        | cargo_size
 }
 
 // The game ends promptly, and the next start has what was shown, or some of the keys after that.
@@ -29,7 +30,7 @@ fn leave_with_keys_waiting(backlog: Backlog, exit: Exit) {
     panic("{backlog}: it showed {shown}, but {next.text()}")
   }
 
-  next.send("\x15")
+  next.send(ctrl_u)
   next.quit()
 }
 
@@ -46,16 +47,16 @@ fn leave_a_frozen_terminal(meanwhile: Meanwhile) {
   if meanwhile is not :half_a_frame { window.freeze() }
   match meanwhile {
     :nothing => {}
-    :key => window.send("\x1b[D")
+    :key => window.send(left)
     // Each Ctrl-L draws the whole screen, and nothing is reading it, so the buffer fills.
     :half_a_frame => for _ in 0..300 {
-      window.send("\x0c")
+      window.send(ctrl_l)
       _ = tasks.sleep(3ms)
     }
     :resize => window.resize(100, 30)
     :stop_and_continue => for kind in [SignalKind.stop, :cont] { window.signal(kind) }
-    :interrupt => window.send("\x03")
-    :quit => window.send("\x1bq")
+    :interrupt => window.send(ctrl_c)
+    :quit => window.send(quit)
   }
 
   _ = tasks.sleep(200ms)

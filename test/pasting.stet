@@ -1,6 +1,7 @@
 // Times long pastes into the built program.
 import tasks
-import ./window { Window, ctrl_z, pasted, shell }
+import ./keys { ctrl_z, down, end, enter, escape, home, pasted }
+import ./window { Window, shell }
 
 const size = 8_000_000
 
@@ -8,7 +9,7 @@ fn new_game(on_last_move: Bool) -> Window {
   _ = shell("rm -rf state")
   var window = Window.open()
   if on_last_move {
-    window.send("\x1b\x1b[F\r")
+    window.send("{escape}{end}{enter}")
     window.wait_for("12/12")
   }
 
@@ -39,11 +40,11 @@ fn paste_twice(on_last_move: Bool) {
 
 // Where a paste can find a long cargo: the keys that lead there and what they show, and then the
 // keys that follow the paste and what those show.
-table Place    | keys_before: Str | shown: Str  | keys_after: Str | letters_after: Size {
-  at_the_start | "\x1b[Hx"        | "x z z"     | ""              | 2 * size + 1
-  other_move   | "\x1b\x1b[B\r"   | "2/12"      | ""              | size
-  receipt      | "stablamep\r"    | "too many"  | "\x1bx"         | size + 10
-  menu         | "\x1b"           | "All moves" | "\rx"           | size + 1
+table Place    | keys_before: Str        | shown: Str  | keys_after: Str | letters_after: Size {
+  at_the_start | "{home}x"               | "x z z"     | ""              | 2 * size + 1
+  other_move   | "{escape}{down}{enter}" | "2/12"      | ""              | size
+  receipt      | "stablamep{enter}"      | "too many"  | "{escape}x"     | size + 10
+  menu         | escape                  | "All moves" | "{enter}x"      | size + 1
 }
 
 // Wherever it goes, a paste takes about as long as both halves do into an empty van.

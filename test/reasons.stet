@@ -1,5 +1,6 @@
 // Checks why the built program says that it can't save. The simulated machine has no limits on
 // files, so it can't show a reason that comes from those.
+import ./keys { enter }
 import ./window { Window, shell }
 
 const usual_file = "state/one-van/save"
@@ -23,7 +24,7 @@ fn save_past(obstacle: Obstacle, place: Place) {
   _ = shell("rm -rf state list.txt; mkdir state; echo milk > milk")
   _ = shell("{obstacle.command} {place.obstacle}")
   var window = Window.open(save: if place.save == usual_file { none } else { place.save })
-  window.send("stablamep\r")
+  window.send("stablamep{enter}")
   window.wait_for("A perfect load!")
   if not window.text().contains("Not saved: it isn't a folder\n") { panic("{window.text()}") }
   lines = window.interrupt()

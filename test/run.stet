@@ -1,7 +1,8 @@
 // Types into the built program, and checks what it draws.
 //
 // Keep this to starting, a key or two and quitting. Test whole screens with a ui.Session.
-import ./window { Window, ctrl_z, pasted }
+import ./keys { ctrl_u, ctrl_z, enter, home, pasted }
+import ./window { Window }
 
 // The ticket's case 8, in which the terminal is closed on a cargo of a million letters.
 fn close_the_terminal() {
@@ -14,18 +15,18 @@ fn close_the_terminal() {
 fn play_on() {
   var window = Window.open()
   window.wait_for("Packed 1 of 3   Letters 1000004   Target 9")
-  window.send("\x15stablamep")
+  window.send("{ctrl_u}stablamep")
   window.wait_for("Packed 3 of 3")
-  window.send("\r")
+  window.send(enter)
   window.wait_for("A perfect load!")
 
   // The cargo has no limit, so try a paste that's far longer than anyone would type.
-  window.send("\r{pasted("kettleladleplatter".repeat(5000))}\r")
+  window.send("{enter}{pasted("kettleladleplatter".repeat(5000))}{enter}")
   window.wait_for("89989 letters too many")
 
   // A paste in front of a long cargo mustn't move that cargo once for each letter.
   flood = pasted("x".repeat(1_000_000))
-  window.send("\r{flood}\x1b[H{flood}")
+  window.send("{enter}{flood}{home}{flood}")
   window.wait_for("Letters 2000000")
   window.quit()
 }
@@ -36,7 +37,7 @@ fn take_back_long_changes() {
   // The undo ticket's case 8.
   window.send("{pasted("z".repeat(1_000_000))}lamp")
   window.wait_for("Letters 1000004")
-  window.send("\x15")
+  window.send(ctrl_u)
   window.wait_for("Letters 0 ")
   window.send(ctrl_z)
   window.wait_for("Packed 1 of 3   Letters 1000004")

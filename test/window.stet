@@ -5,8 +5,7 @@ import settings
 import tasks
 import unix { SignalKind }
 import extra/tui
-
-pub const ctrl_z = "\x1a"
+import ./keys { ctrl_c, quit }
 
 // `screen` is a terminal emulator, on which the program's output is played.
 pub type Window { child: exec.Child, terminal: net.ConnId, screen: tui.Pane }
@@ -48,8 +47,6 @@ pub fn wait_until_saved(line: Str) {
 
   panic("{line} wasn't saved")
 }
-
-pub fn pasted(text: Str) -> Text { "\x1b[200~{text}\x1b[201~" }
 
 pub fn Window.send(self, keys: Str) { @terminal.add(keys.bytes) }
 
@@ -115,14 +112,14 @@ pub fn Window.expect_end(self, exit: Exit, limit: Duration) {
 
 // Leaves by Ctrl-C, and returns the lines that are then on the shell's screen.
 pub fn Window.interrupt(edit self) -> List<Text> {
-  @send("\x03")
+  @send(ctrl_c)
   @watch(10s)
   if exec.wait_for_end(@child) is not :exited(130) { panic("it didn't end by Ctrl-C") }
   @text().trim().lines().map(line => copy line)
 }
 
 pub fn Window.quit(self) {
-  @send("\x1bq")
+  @send(quit)
 
   // Read to the end, since it can't end while the terminal's buffer is full.
   while tasks.limit_waits(10s, () => @terminal.next()) is not none {}
