@@ -1,5 +1,6 @@
-// The leaving ticket's case 3, on a terminal that stays frozen. It takes over a minute, so the
-// gate leaves it out. Build it, and run it in an empty folder with the game's path in PROGRAM.
+// SIGTERM saves the game and ends it, even on a terminal that stays frozen. That takes over a
+// minute, so the gate leaves this out. Build it, and run it in an empty folder with the game's path
+// in PROGRAM.
 import /test/window { Window, wait_until_saved }
 
 fn main() {

@@ -1,47 +1,58 @@
 // Leaves the built program while it's busy, and checks what the next start finds.
 import tasks
 import unix { SignalKind }
-import ./keys { backspace, ctrl_c, ctrl_l, ctrl_u, enter, escape, left, pasted, quit }
-import ./window { Exit, Window, shell, wait_until_saved }
+import ./keys { backspace, ctrl_c, ctrl_l, ctrl_u, enter, escape, left, quit }
+import ./window { Exit, Window, long_cargo_size, wait_until_saved }
 
-const cargo_size = 1_000_004
+// The next start has every letter, and play goes on from there.
+fn close_the_terminal_on_a_long_cargo() {
+  var window = Window.with_long_cargo()
+  window.leave(:close)
 
-// Keys that take far longer than a second in all. The first row is the leaving ticket's case 2.
-table Backlog | keys: Str         | times: Size | letters_after: Size {
-  letters     | "a"               | 1000        | cargo_size + 1000
-  erasing     | backspace         | 4000        | cargo_size - 4000
-  moving      | left              | 1300        | cargo_size
-  saving      | "{escape}{enter}" | 2000        | cargo_size
+  var next = Window.open()
+  next.wait_for("Packed 1 of 3   Letters {long_cargo_size}   Target 9")
+  next.send("{ctrl_u}stablamep")
+  next.wait_for("Packed 3 of 3")
+  next.send(enter)
+  next.wait_for("A perfect load!")
+  next.send(enter)
+  next.wait_for("2/12")
+  next.quit()
+}
+
+// Keys that take far longer than a second in all.
+table WaitingKeys | keys: Str         | times: Size | letters_after: Size {
+  letters         | "a"               | 1000        | long_cargo_size + 1000
+  erasing         | backspace         | 4000        | long_cargo_size - 4000
+  moving          | left              | 1300        | long_cargo_size
+  saving          | "{escape}{enter}" | 2000        | long_cargo_size
 }
 
 // The game ends promptly, and the next start has what was shown, or some of the keys after that.
-fn leave_with_keys_waiting(backlog: Backlog, exit: Exit) {
-  var window = Window.open()
-  window.send("{pasted("z".repeat(1_000_000))}lamp")
-  window.wait_for("Letters {cargo_size}")
-  window.send(backlog.keys.repeat(backlog.times))
+fn leave_with_keys_waiting(waiting: WaitingKeys, exit: Exit) {
+  var window = Window.with_long_cargo()
+  window.send(waiting.keys.repeat(waiting.times))
   window.watch(1s)
   shown = window.letters()
   window.leave(exit)
 
   var next = Window.open()
-  (least, most) = (min(shown, backlog.letters_after), max(shown, backlog.letters_after))
+  (least, most) = (min(shown, waiting.letters_after), max(shown, waiting.letters_after))
   if not least <= next.letters() <= most {
-    panic("{backlog}: it showed {shown}, but {next.text()}")
+    panic("{waiting}: it showed {shown}, but {next.text()}")
   }
 
   next.send(ctrl_u)
   next.quit()
 }
 
-// What happens between the last frame that the terminal takes and SIGTERM. With nothing, it's the
-// leaving ticket's case 3, which slow/frozen.stet has on a terminal that never thaws.
+// What happens between the last frame that the terminal takes and SIGTERM.
 type Meanwhile = nothing | key | half_a_frame | resize | stop_and_continue | interrupt | quit
 
 // The game is saved while the terminal is frozen, and puts it back once it thaws.
+// slow/frozen.stet has a terminal that never does.
 fn leave_a_frozen_terminal(meanwhile: Meanwhile) {
-  _ = shell("rm -rf state")
-  var window = Window.open()
+  var window = Window.new_game()
   window.send("table")
   window.wait_for("Letters 5")
   if meanwhile is not :half_a_frame { window.freeze() }
@@ -68,8 +79,9 @@ fn leave_a_frozen_terminal(meanwhile: Meanwhile) {
 }
 
 fn main() {
-  for backlog in Backlog.all {
-    for exit in Exit.all { leave_with_keys_waiting(backlog, exit) }
+  close_the_terminal_on_a_long_cargo()
+  for waiting in WaitingKeys.all {
+    for exit in Exit.all { leave_with_keys_waiting(waiting, exit) }
   }
 
   for meanwhile in Meanwhile.all { leave_a_frozen_terminal(meanwhile) }

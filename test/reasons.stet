@@ -1,17 +1,15 @@
 // Checks why the built program says that it can't save. The simulated machine has no limits on
 // files, so it can't show a reason that comes from those.
 import ./keys { enter }
-import ./window { Window, shell }
+import ./window { Window, remove_saved_game, save_folder, shell, state_folder, usual_file }
 
-const usual_file = "state/one-van/save"
-
-// Where something is in the way, and of which save. The first row is the leaving ticket's case 7.
-table Place    | obstacle: Str    | save: Str {
-  parent       | "list.txt"       | "list.txt/x"
-  grandparent  | "list.txt"       | "list.txt/x/y"
-  in_a_folder  | "state/list.txt" | "state/list.txt/x"
-  and_back     | "list.txt"       | "list.txt/../x"
-  usual_folder | "state/one-van"  | usual_file
+// Where something is in the way, and of which save.
+table Place    | obstacle: Str             | save: Str {
+  parent       | "list.txt"                | "list.txt/x"
+  grandparent  | "list.txt"                | "list.txt/x/y"
+  in_a_folder  | "{state_folder}/list.txt" | "{state_folder}/list.txt/x"
+  and_back     | "list.txt"                | "list.txt/../x"
+  usual_folder | save_folder               | usual_file
 }
 
 table Obstacle | command: Str {
@@ -21,7 +19,8 @@ table Obstacle | command: Str {
 }
 
 fn save_past(obstacle: Obstacle, place: Place) {
-  _ = shell("rm -rf state list.txt; mkdir state; echo milk > milk")
+  remove_saved_game()
+  _ = shell("rm -f list.txt; mkdir {state_folder}; echo milk > milk")
   _ = shell("{obstacle.command} {place.obstacle}")
   var window = Window.open(save: if place.save == usual_file { none } else { place.save })
   window.send("stablamep{enter}")

@@ -5,12 +5,19 @@ import settings
 import tasks
 import unix { SignalKind }
 import extra/tui
-import ./keys { ctrl_c, quit }
+import ./keys { ctrl_c, pasted, quit }
+
+// Each script starts in an empty folder. Its windows share the saved game that's made there.
+pub const state_folder = "state"
+pub const save_folder = "{state_folder}/one-van"
+pub const usual_file = "{save_folder}/save"
+
+pub const long_cargo_size = 1_000_004
 
 // `screen` is a terminal emulator, on which the program's output is played.
 pub type Window { child: exec.Child, terminal: net.ConnId, screen: tui.Pane }
 
-// Each script starts in an empty folder. Its windows share the saved game that's made there.
+// Starts from whatever an earlier window saved.
 pub fn Window.open(save: Text? = none) -> Window {
   program = settings.program("PROGRAM") else panic("PROGRAM isn't set")
   options = exec.Start {
@@ -20,7 +27,8 @@ pub fn Window.open(save: Text? = none) -> Window {
     rows: 24,
     columns: 80,
     input_permit: exec.any_input(),
-    settings: [exec.EnvVar { name: "XDG_STATE_HOME", value: "state" }],  // Spares the user's game.
+    // This spares the user's own game.
+    settings: [exec.EnvVar { name: "XDG_STATE_HOME", value: state_folder }],
   }
 
   var words = program.words()
@@ -32,16 +40,31 @@ pub fn Window.open(save: Text? = none) -> Window {
   window
 }
 
+pub fn Window.new_game() -> Window {
+  remove_saved_game()
+  Window.open()
+}
+
+// A new game in which a million letters have been pasted, and then "lamp" has been typed.
+pub fn Window.with_long_cargo() -> Window {
+  var window = Window.new_game()
+  window.send("{pasted("z".repeat(1_000_000))}lamp")
+  window.wait_for("Letters {long_cargo_size}")
+  window
+}
+
 // Returns what the command prints. Scripts reach files this way, since package.stet keeps those to
 // src/save_file.
 pub fn shell(command: Str) -> Text {
   exec.output(exec.any_shell("sh", command)) catch e { panic("{command} failed: {e}") }
 }
 
+pub fn remove_saved_game() { _ = shell("rm -rf {state_folder}") }
+
 // Waits for the saved game to have this line.
 pub fn wait_until_saved(line: Str) {
   for _ in 0..100 {
-    if shell("cat state/one-van/save || true").lines().has(line) { return }
+    if shell("cat {usual_file} || true").lines().has(line) { return }
     _ = tasks.sleep(100ms)
   }
 
