@@ -4,11 +4,11 @@ import extra/term_ui as ui
 import extra/tui { Frame }
 import /test/keys { Key, pasted }
 import ./app { App, Screen }
+import ./files { game_in }
 import ./moves
 import ./packing { Item, Letter, letters, spelled }
 import ./picture { expect_truthful }
 import ./plain
-import ./saved
 import ./view
 
 // One for each move. moves.tests confirms their lengths.
@@ -160,8 +160,6 @@ fn Game.open(file: Str, archive: Archive) -> Game {
   model = Model { pages, current: archive.current, archive }
   Game { app: App.new(game_in(file)), session: ui.Session.new((80, 24)), model, file }
 }
-
-fn game_in(file: Str) -> saved.SavedGame { saved.parse(file) else panic("the file doesn't open") }
 
 // Stands in for the disk. sittings.tests runs the real saves.
 fn save_if_due(edit app: App, edit file: Text, is_disk_full: Bool) {

@@ -2,62 +2,18 @@
 import sim
 import tasks
 import unix { SignalKind }
-import extra/tui
-import server/scenarios {
-  HostProcess, read_file, remove_file, set_disk_fault, start_command, write_file,
-}
+import server/scenarios { HostProcess, read_file, remove_file, set_disk_fault, write_file }
 import /test/keys {
   backspace, ctrl_c, ctrl_r, ctrl_u, ctrl_z, down, enter, escape, paste_start, pasted, quit, up,
 }
-import ./main
-import ./packing { letters, spelled }
+import ./files { file_of, game_in }
+import ./machine {
+  kill, leave, on_machine, open, press, saved_cargo, saved_game, screen, usual_file,
+}
+import ./packing { letters }
 import ./saved { SavedGame }
 
-const usual_file = "/home/mira/.local/state/one-van/save"
 const leave_screen = "\x1b[?1049l"  // Tells the terminal to show the shell's screen again.
-
-fn on_machine(settings: [Str] = ["HOME=/home/mira"], scene: fn()) {
-  scenarios.run(main.main, autostart: false, settings: settings, scene)
-}
-
-fn open(arguments: Str = "") -> HostProcess {
-  window = start_command(arguments, has_terminal: true)
-  scenarios.wait(1s)
-  window
-}
-
-fn screen(window: HostProcess) -> Text {
-  var pane = tui.Pane.new(80, 24, 0)
-  _ = pane.push(window.terminal_output().bytes)
-  pane.frame(0).text()
-}
-
-// Returns the screen after these keys.
-fn press(window: HostProcess, keys: Str) -> Text {
-  window.type_text(keys)
-  scenarios.wait(1s)
-  screen(window)
-}
-
-// Returns the exit code.
-fn leave(window: HostProcess, keys: Str) -> Int? {
-  window.type_text(keys)
-  window.wait_for_exit(5s)
-}
-
-fn kill(window: HostProcess) {
-  window.signal(:kill)
-  expect window.wait_for_exit(1s) is not none
-}
-
-// The lines of a saved game's file, between its first and its last.
-fn file_of(lines: [Str]) -> Text { "One Van saved game\n{lines.join("\n")}\nend\n" }
-
-// The first move's cargo, as the file has it.
-fn saved_cargo() -> Text {
-  game = saved.parse(read_file(usual_file) else "") else panic("the file doesn't open")
-  spelled(game.moves[0].cargo)
-}
 
 test "case 1: the game comes back as it was left" with scenarios {
   on_machine(() => {
@@ -426,14 +382,14 @@ fn is_promised(window: HostProcess, load: Str) -> Bool {
 // What a start would find after a power cut. Starting a window for each fault would be much slower.
 fn game_after_power_loss() -> SavedGame {
   scenarios.power_loss()
-  saved.parse(read_file(usual_file) else "") else panic("the file doesn't open")
+  saved_game()
 }
 
 test "whatever fails, a save is all or nothing, and a receipt's promise is kept" with scenarios {
   on_machine(() => {
     earlier = each("", file_of(["current 1", "best 1 stablelamp", "cargo 2 kettle"]))
     if not earlier.is_empty() { write_file(usual_file, earlier) }
-    before = saved.parse(earlier) else panic("that's a saved game")
+    before = game_in(earlier)
     var typed = copy before
     typed.moves[0].cargo = letters("stablamep")
     var sent = copy typed

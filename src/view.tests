@@ -1,4 +1,3 @@
-// A Session runs the view with no terminal.
 import /test/keys {
   backspace, ctrl_a, ctrl_e, ctrl_h, ctrl_r, ctrl_u, ctrl_z, delete, down, end, enter, escape, home,
   left, pasted, tab,
@@ -7,18 +6,8 @@ import ./moves
 import ./packing { letters }
 import ./plain
 import ./saved { SavedGame, SavedMove }
+import ./screens { render, screen_after }
 import ./solver { shortest_load }
-
-fn render(edit session: ui.Session, edit app: App) -> Text {
-  session.render((edit provider) => with ui.View = edit provider { show(edit app) }).text()
-}
-
-// Returns the text on the screen after these keys are typed.
-fn screen_after(keys: Str, size: (Int, Int) = (80, 24), game: SavedGame = SavedGame.new()) -> Text {
-  var app = App.new(game), session = ui.Session.new(size)
-  session.send_keys(keys, uses_alt: false)
-  render(edit session, edit app)
-}
 
 test "the game opens on the first move, with its target" {
   screen = screen_after("")
