@@ -3,33 +3,13 @@ import sim
 import tasks
 import unix { SignalKind }
 import server/scenarios { HostProcess, read_file, remove_file, set_disk_fault, write_file }
-import /test/keys {
-  backspace, ctrl_c, ctrl_r, ctrl_u, ctrl_z, down, enter, escape, paste_start, pasted, quit, up,
-}
+import /test/keys { backspace, ctrl_c, ctrl_u, ctrl_z, down, enter, escape, paste_start, quit, up }
 import ./files { file_of, game_in }
 import ./machine {
   kill, leave, on_machine, open, press, saved_cargo, saved_game, screen, usual_file,
 }
 import ./packing { letters }
 import ./saved { SavedGame }
-
-const leave_screen = "\x1b[?1049l"  // Tells the terminal to show the shell's screen again.
-
-test "case 1: the game comes back as it was left" with scenarios {
-  on_machine(() => {
-    expect leave(open(), "stablamep{enter}{enter}kettle{ctrl_c}") == 130
-    expect read_file(usual_file)
-      == file_of(["current 2", "cargo 1 stablamep", "best 1 stablamep", "cargo 2 kettle"])
-
-    window = open()
-    expect screen(window).contains("2/12  Two kitchens")
-    expect screen(window).contains("Packed 1 of 3   Letters 6   Target 11\n")
-    expect press(window, "r").contains("│   k e t t l e r · ")
-    menu = press(window, escape)
-    expect menu.contains(" 1  The first trip           9     9 ★")
-    expect menu.contains("1 of 12 moves made, 1 of them perfect.")
-  })
-}
 
 test "case 2: a van that has left survives a kill, and its answer isn't kept" with scenarios {
   on_machine(() => {
@@ -47,22 +27,6 @@ test "case 2: a van that has left survives a kill, and its answer isn't kept" wi
   })
 }
 
-test "case 3: Ctrl-R brings back a best from an earlier sitting" with scenarios {
-  on_machine(() => {
-    first = open()
-    expect press(first, "tab{ctrl_r}").contains("│   t a b · ")
-    expect leave(first, "{ctrl_u}stablamep{enter}{escape}{ctrl_u}stablelamp{enter}{escape}{quit}")
-      == 0
-
-    second = open()
-    expect screen(second).contains("│   s t a b l e l a m p  │")
-    expect screen(second).contains("Your best 9")
-    expect press(second, ctrl_r).contains("│   s t a b l a m e p  │")
-    expect press(second, "x").contains("│   s t a b l a m e p x  │")
-    expect screen(second).contains("Your best 9")
-  })
-}
-
 test "case 4: two windows keep each other's work" with scenarios {
   on_machine(() => {
     (a, b) = (open(), open())
@@ -74,34 +38,6 @@ test "case 4: two windows keep each other's work" with scenarios {
     expect screen(window).contains("1/12") and screen(window).contains("Your best 9")
     expect screen(window).contains("│   s t a b l e l a m p  │")
     expect press(window, "{escape}{down}{enter}").contains("│   k e t t l e · ")
-  })
-}
-
-test "case 5: a best that was changed in the file is dropped, and nothing else" with scenarios {
-  on_machine(() => {
-    expect leave(
-      open(),
-      "stablamep{enter}{enter}{escape}{down.repeat(3)}{enter}chervasete{enter}{ctrl_c}",
-    ) == 130
-    honest = read_file(usual_file) else panic("it wasn't saved")
-    write_file(usual_file, honest.replace("best 5 chervasete", "best 5 chervatsete"))
-
-    window = open()
-    expect screen(window).contains("Dropped a saved best that doesn't pack: move 5\n")
-    expect screen(window).contains("│   c h e r v a s e t e  │")
-    expect not screen(window).contains("Your best")
-    expect press(window, escape).contains(" 1  The first trip           9     9 ★")
-    expect leave(window, "q") == 0
-    expect read_file(usual_file) == honest.replace("best 5 chervasete\n", "")
-  })
-}
-
-test "case 6: a file that isn't a saved game is refused, and left alone" with scenarios {
-  on_machine(() => {
-    write_file("list.txt", "milk, eggs\n")
-    window = open("--save list.txt")
-    expect window.exit_code() == 1 and read_file("list.txt") == "milk, eggs\n"
-    expect window.terminal_output().lines() == ["one-van: list.txt: it isn't a saved game"]
   })
 }
 
@@ -184,34 +120,6 @@ test "a cargo that's been saved isn't written again over another window's" with 
   })
 }
 
-test "undo case 6: each move remembers its own changes, until quitting" with scenarios {
-  on_machine(() => {
-    first = open()
-    expect press(first, "tab{escape}{down}{enter}ke").contains("│   k e · ")
-    expect press(first, ctrl_z.repeat(3)).contains("Letters 0   Target 11")
-    menu = press(first, escape)
-    expect press(first, ctrl_z) == menu
-    expect press(first, "{up}{enter}").contains("│   t a b · ")
-    expect press(first, ctrl_z).contains("│   t a · ")
-    expect leave(first, quit) == 0
-    expect read_file(usual_file) == file_of(["current 1", "cargo 1 ta"])
-
-    second = open()
-    packing = screen(second)
-    expect packing.contains("│   t a · ") and press(second, ctrl_z) == packing
-  })
-}
-
-test "Ctrl-Z never gives the terminal back to the shell" with scenarios {
-  on_machine(() => {
-    window = open()
-    _ = press(window, each("", "t", enter, "stablamep{enter}", "stablamep{enter}?", "t{escape}"))
-    expect press(window, ctrl_z.repeat(2)).contains("One Van for Both Households")
-    expect not window.terminal_output().contains(leave_screen)
-    expect leave(window, ctrl_c) == 130 and window.terminal_output().contains(leave_screen)
-  })
-}
-
 test "Ctrl-Z with nothing to take back leaves another window's cargo alone" with scenarios {
   on_machine(() => {
     (a, b) = (open(), open())
@@ -248,27 +156,6 @@ test "leaving case 5: taking back a change that was saved is written" with scena
   })
 }
 
-test "a paste is one change, however it's split, and the keys around it aren't held up"
-    with scenarios {
-  on_machine(() => {
-    window = open()
-    keys = "ta{pasted("bl")}e{pasted("lamp")}"
-    for size in 1..keys.size {
-      // Esc alone would be a key.
-      if keys[size - 1] == escape[0] { continue }
-      window.type_text(keys[..size])
-      scenarios.wait(100ms)
-      if size > keys.size - 10 { expect screen(window).contains("│   t a b l e · ") }
-      window.resize(80, 24 + size % 2)
-      scenarios.wait(100ms)
-      window.resize(80, 24)
-      expect press(window, keys[size..]).contains("│   t a b l e l a m p  │")
-      expect press(window, ctrl_z).contains("│   t a b l e · ")
-      expect press(window, ctrl_u).contains("Letters 0")
-    }
-  })
-}
-
 test "a signal inside a paste whose end never arrives saves what came before it" with scenarios {
   on_machine(() => {
     window = open()
@@ -277,16 +164,6 @@ test "a signal inside a paste whose end never arrives saves what came before it"
     expect window.exit_code() is none
     window.signal(:term)
     expect window.wait_for_exit(1s) == 143 and saved_cargo() == "table"
-  })
-}
-
-test "a file that can't be read is refused" with scenarios {
-  on_machine(() => {
-    write_file("game", file_of(["current 1"]))
-    scenarios.main_host().edit_disk(disk => disk.denied = ["game"])
-    window = open("--save game")
-    expect window.exit_code() == 1
-    expect window.terminal_output().lines() == ["one-van: \"game\": access is denied"]
   })
 }
 

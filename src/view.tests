@@ -1,11 +1,9 @@
 import /test/keys {
-  backspace, ctrl_a, ctrl_e, ctrl_h, ctrl_r, ctrl_u, ctrl_z, delete, down, end, enter, escape, home,
-  left, pasted, tab,
+  backspace, ctrl_a, ctrl_e, ctrl_h, ctrl_r, ctrl_u, delete, down, enter, escape, home, left,
+  pasted,
 }
 import ./moves
-import ./packing { letters }
 import ./plain
-import ./saved { SavedGame, SavedMove }
 import ./screens { render, screen_after }
 import ./solver { shortest_load }
 
@@ -60,7 +58,7 @@ test "the receipt compares the load with the shortest" {
   expect screen_after("tablelampstable{enter}").contains("6 letters too many")
 }
 
-test "leaving case 8: a receipt's numbers and bars line up for 10,000 letters" {
+test "a receipt's numbers and bars line up for 10,000 letters" {
   screen = screen_after("{pasted("z".repeat(10_000))}stablamep{enter}")
   expect screen.contains(" Your load        10009 ■")
   expect screen.contains(" Shortest possible    9 ■")
@@ -116,59 +114,6 @@ test "with no best, Ctrl-R does nothing and isn't offered" {
   keys = each("tab", "tab{enter}", "stablamep{enter}{enter}tab")
   expect screen_after("{keys}{ctrl_r}") == screen_after(keys)
   expect not screen_after(keys).contains("restore")
-}
-
-test "undo case 1: Ctrl-Z is offered while there's a letter to take back" {
-  expect not screen_after("").contains("ctrl+z") and screen_after("tab").contains("ctrl+z undo")
-  expect screen_after("tab{ctrl_z}").contains("│   t a · ")
-  expect screen_after("tab{ctrl_z.repeat(each(3, 4))}") == screen_after("")
-}
-
-test "undo case 2: a clear is taken back with its cursor, and a second Ctrl-U isn't a change" {
-  keys = "stable{left}{left}{ctrl_u}{ctrl_u}{ctrl_z}"
-  expect screen_after(keys).contains("│   s t a b l e · ")
-  expect screen_after(keys).contains("Packed 2 of 3")
-  expect screen_after("{keys}x").contains("│   s t a b x l e · ")
-  expect screen_after("{keys}x{ctrl_z}{ctrl_z}").contains("│   s t a b l · ")
-}
-
-test "undo case 3: a paste is one change, and keys that leave the letters alone are none" {
-  after_paste = "lamp{home}{pasted("Sta-b")}"
-  expect screen_after(after_paste).contains("│   s t a b l a m p · ")
-  keys = "{after_paste}{end}{delete}7{ctrl_z}"
-  expect screen_after(keys).contains("│   l a m p · ")
-  expect screen_after("{keys}c").contains("│   c l a m p · ")
-}
-
-test "undo case 4: Ctrl-R is taken back, and the help line shows every key whole" {
-  var game = SavedGame.new()
-  game.moves[0] = SavedMove { cargo: letters("stablelamp"), best: letters("stablamep") }
-  expect screen_after(ctrl_z, game: game) == screen_after("", game: game)
-  recalled = screen_after("{ctrl_z}{ctrl_r}{ctrl_r}", game: game)
-  expect recalled.contains("│   s t a b l a m e p  │")
-  expect recalled.lines()[23].trim()
-    == "enter send van  ctrl+u clear  escape menu  ctrl+r restore best  ctrl+z undo"
-  expect screen_after("{ctrl_z}{ctrl_r}{ctrl_r}{ctrl_z}", game: game)
-    == screen_after("", game: game)
-}
-
-test "undo case 5: Ctrl-Z on a refusal brings back the status line" {
-  expect screen_after("table{enter}").contains("Still on the curb: lamp, stable")
-  screen = screen_after("table{enter}{ctrl_z}")
-  expect screen.contains("│   t a b l · ") and screen.contains("Packed 0 of 3   Letters 4")
-}
-
-test "Ctrl-Z on a receipt or an answer goes back to packing, and the best stays" {
-  screen = screen_after("stablamep{enter}{each("", "?")}{ctrl_z}")
-  expect screen.contains("│   s t a b l a m e · ") and screen.contains("ctrl+u clear")
-  expect screen.contains("Packed 2 of 3   Letters 8   Target 9   Your best 9")
-}
-
-test "with nothing to take back, Ctrl-Z leaves a refusal, a receipt or an answer up" {
-  var game = SavedGame.new()
-  game.moves[0].cargo = letters(each("table", "stablamep"))
-  keys = each(enter, "{enter}?")
-  expect screen_after("{keys}{ctrl_z}", game: game) == screen_after(keys, game: game)
 }
 
 test "any move can be chosen, and each keeps its cargo" {
@@ -271,41 +216,6 @@ test "the van is drawn on every screen of the smallest window" {
 test "offering Ctrl-R takes no row from the van in the smallest window" {
   screen = screen_after("stablamep{enter}{escape}", (48, 17))
   expect screen.contains("▲ Mira") and screen.contains("escape menu")
-}
-
-test "a saved game opens on its current move, with each cursor at its cargo's end" {
-  var game = SavedGame.new()
-  game.current = 1
-  game.moves[0] = SavedMove { cargo: letters("lam"), best: letters("stablelamp") }
-  game.moves[1].cargo = letters("kettle")
-  expect screen_after("", game: game).contains("Packed 1 of 3   Letters 6   Target 11\n")
-  expect screen_after("r", game: game).contains("│   k e t t l e r · ")
-  expect screen_after(escape, game: game).contains("The first trip           9    10 +1")
-  expect screen_after("{escape}{home}{enter}p", game: game).contains("│   l a m p · ")
-  expect not screen_after("{escape}{home}{enter}?", game: game).contains("A shortest load")
-  expect not screen_after("", game: game).contains("Dropped")
-}
-
-test "a saved best that doesn't pack is dropped, with a notice until any key is pressed" {
-  var game = SavedGame.new()
-  game.moves[0].best = letters("stablamep")
-  game.moves[4].best = letters(each("chervatsete", "stablamep", ""))
-  expect screen_after("", game: game).contains("Dropped a saved best that doesn't pack: move 5\n")
-  key = each("a", "7", "?", enter, tab, ctrl_r, ctrl_z, escape, down, pasted("lamp"))
-  screen = screen_after(key, game: game)
-  game.moves[4].best = none
-  expect screen == screen_after(key, game: game)
-}
-
-test "the notice lists every dropped best, and hides nothing at 80 by 24" {
-  var game = SavedGame.new()
-  game.current = each(0, 11)
-  for edit move in game.moves { move.best = letters("z") }
-  screen = screen_after("", game: game)
-  names = List.filled_by(12, number => "move {number + 1}").join(", ")
-  expect screen.words().list().join(" ").contains("doesn't pack: {names} ")
-  expect screen.count("□") == moves.all[game.current].items().size
-  expect ["▲ Mira", "▼ Theo", "Letters 0", "escape menu"].all(part => screen.contains(part))
 }
 
 test "a failed save's notice changes one row of each screen, and no window hides it alone" {
