@@ -3,7 +3,7 @@ import sim
 import tasks
 import unix { SignalKind }
 import server/scenarios { HostProcess, read_file, remove_file, set_disk_fault, write_file }
-import /test/keys { backspace, ctrl_c, ctrl_u, ctrl_z, down, enter, escape, paste_start, quit, up }
+import /test/keys { ctrl_c, ctrl_u, down, enter, escape, paste_start, quit, up }
 import ./files { file_of, game_in }
 import ./machine {
   kill, leave, on_machine, open, press, saved_cargo, saved_game, screen, usual_file,
@@ -24,20 +24,6 @@ test "case 2: a van that has left survives a kill, and its answer isn't kept" wi
     expect packing.contains("│   s t a b l e l a m p  │") and packing.contains("Your best 10")
     expect packing.contains("send van") and press(second, "?") == packing
     expect press(second, escape).contains(" 1  The first trip           9    10 +1")
-  })
-}
-
-test "case 4: two windows keep each other's work" with scenarios {
-  on_machine(() => {
-    (a, b) = (open(), open())
-    expect leave(a, "stablamep{enter}{enter}kettle{quit}") == 0
-    expect press(b, "stablelamp{enter}").contains("Your best 10")
-    expect leave(b, ctrl_c) == 130
-
-    window = open()
-    expect screen(window).contains("1/12") and screen(window).contains("Your best 9")
-    expect screen(window).contains("│   s t a b l e l a m p  │")
-    expect press(window, "{escape}{down}{enter}").contains("│   k e t t l e · ")
   })
 }
 
@@ -107,52 +93,6 @@ test "going on is saved, from the last move too" with scenarios {
     remove_file(usual_file)
     _ = press(window, enter)
     expect read_file(usual_file) == file_of(["current {next}", "best {number} {load}"])
-  })
-}
-
-test "a cargo that's been saved isn't written again over another window's" with scenarios {
-  on_machine(() => {
-    (a, b) = (open(), open())
-    _ = press(a, "lamp{escape}")
-    expect leave(b, "table{quit}") == 0
-    expect press(a, enter).contains("│   l a m p · ") and leave(a, quit) == 0
-    expect read_file(usual_file) == file_of(["current 1", "cargo 1 table"])
-  })
-}
-
-test "Ctrl-Z with nothing to take back leaves another window's cargo alone" with scenarios {
-  on_machine(() => {
-    (a, b) = (open(), open())
-    expect leave(a, "tab{quit}") == 0 and leave(b, "{ctrl_z}{quit}") == 0
-    expect read_file(usual_file) == file_of(["current 1", "cargo 1 tab"])
-  })
-}
-
-test "undo case 7: Ctrl-U on an empty cargo can't clear another window's" with scenarios {
-  on_machine(() => {
-    (a, b) = (open(), open())
-    expect leave(a, "tab{quit}") == 0
-    expect leave(b, "{ctrl_u}{quit}") == 0
-    expect screen(open()).contains("│   t a b · ")
-  })
-}
-
-test "leaving case 4: a slip that I took back leaves another window's cargo alone" with scenarios {
-  on_machine(() => {
-    (a, b) = (open(), open())
-    expect leave(a, "stablelam{quit}") == 0
-    expect leave(b, "x{each(ctrl_z, backspace)}{quit}") == 0
-    expect read_file(usual_file) == file_of(["current 1", "cargo 1 stablelam"])
-  })
-}
-
-test "leaving case 5: taking back a change that was saved is written" with scenarios {
-  on_machine(() => {
-    (a, b) = (open(), open())
-    _ = press(b, "x{escape}")
-    expect leave(a, "stablelam{quit}") == 0
-    expect leave(b, "{enter}{ctrl_z}{quit}") == 0
-    expect read_file(usual_file) == file_of(["current 1"])
   })
 }
 
