@@ -161,7 +161,7 @@ fn Game.open(file: Str, archive: Archive) -> Game {
   Game { app: App.new(game_in(file)), session: ui.Session.new((80, 24)), model, file }
 }
 
-// Stands in for the disk. sittings.tests runs the real saves.
+// Stands in for the disk. machine.tests runs the real saves.
 fn save_if_due(edit app: App, edit file: Text, is_disk_full: Bool) {
   if app.saving is not :due { return }
   if is_disk_full { return app.record_save("the disk is full") }

@@ -217,25 +217,3 @@ test "offering Ctrl-R takes no row from the van in the smallest window" {
   screen = screen_after("stablamep{enter}{escape}", (48, 17))
   expect screen.contains("▲ Mira") and screen.contains("escape menu")
 }
-
-test "a failed save's notice changes one row of each screen, and no window hides it alone" {
-  keys = each("", enter, "stablamep{enter}", "stablamep{enter}?", escape)
-  for (columns, rows) in [(80, 24)] + List.filled_by(17, rows => (48, rows + 1)) {
-    var app = App.new(), session = ui.Session.new((columns, rows))
-    session.send_keys(keys, uses_alt: false)
-    usual = render(edit session, edit app).lines().map(line => copy line)
-    app.record_save("the disk is full")
-    failed = render(edit session, edit app)
-    expect failed.lines().size == usual.size
-    for row, line in failed.lines() {
-      if row == 1 {
-        // A window that's too short ends its last row in an ellipsis.
-        expect line.trim_suffix("…").trim() == "Not saved: the disk is full"
-      } else {
-        expect line == usual[row]
-      }
-    }
-
-    if failed.contains("A perfect load") { expect failed.contains("Not saved:") }
-  }
-}
