@@ -1,7 +1,7 @@
 // The save on leaving. test/leaving.stet leaves the built program too, on a real terminal.
 import unix { SignalKind }
 import server/scenarios { read_file, set_disk_fault, write_file }
-import /test/keys { ctrl_c, enter, escape, paste_start, quit }
+import /test/keys { ctrl_c, down, enter, escape, paste_start, quit }
 import ./files { file_of }
 import ./machine { leave, on_machine, open, press, saved_cargo, screen, usual_file }
 
@@ -12,6 +12,17 @@ test "a signal or the end of the input saves the game" with scenarios {
     if each(false, true) { window.close_input() } else { window.signal(each(:term, :hup, :int)) }
     expect window.wait_for_exit(5s) is not none
     expect read_file(usual_file) == file_of(["current 1", "cargo 1 lamp"])
+  })
+}
+
+test "leaving from the menu saves the selected move as the current one" with scenarios {
+  on_machine(() => {
+    window = open()
+    _ = press(window, "lamp{escape}{down.repeat(4)}")
+    expect read_file(usual_file) == file_of(["current 1", "cargo 1 lamp"])
+    expect leave(window, "q") == 0
+    expect read_file(usual_file) == file_of(["current 5", "cargo 1 lamp"])
+    expect screen(open()).contains("5/12  Grandmother's vase")
   })
 }
 

@@ -1,6 +1,6 @@
 // Which cargo and which best a save keeps, when another window has saved to the same file.
 import server/scenarios { read_file }
-import /test/keys { backspace, ctrl_c, ctrl_u, ctrl_z, down, enter, escape, quit }
+import /test/keys { backspace, ctrl_c, ctrl_r, ctrl_u, ctrl_z, down, enter, escape, quit }
 import ./app { App }
 import ./files { file_of }
 import ./line { Edit }
@@ -41,6 +41,18 @@ test "a save keeps the shorter best, or the file's on a tie" {
   expect best_after_merging("stablelamp", "stablamep") == letters("stablamep")
   expect best_after_merging("lstablemp", "stablamep") == letters("lstablemp")
   expect best_after_merging("stablelamp", "") == letters("stablelamp")
+}
+
+test "on a tie, a window keeps its own best until it's restarted" with scenarios {
+  on_machine(() => {
+    (a, b) = (open(), open())
+    _ = press(a, "stablamep{enter}")
+    _ = press(b, "lstablemp{enter}")
+    expect read_file(usual_file) == file_of(["current 1", "cargo 1 lstablemp", "best 1 stablamep"])
+    expect press(b, "{escape}{ctrl_u}{ctrl_r}").contains("│   l s t a b l e m p  │")
+    expect leave(a, "{escape}{quit}") == 0 and leave(b, quit) == 0
+    expect press(open(), ctrl_r).contains("│   s t a b l a m e p  │")
+  })
 }
 
 test "a best in the file that doesn't pack never displaces a real one" {

@@ -1,10 +1,10 @@
 // Where and when the game is saved during play, and what the player sees if a save fails.
 import extra/term_ui as ui
 import server/scenarios { read_file, remove_file, set_disk_fault, write_file }
-import /test/keys { ctrl_c, down, enter, escape, up }
+import /test/keys { backspace, ctrl_c, ctrl_u, ctrl_z, down, enter, escape, up }
 import ./app { App }
 import ./files { file_of }
-import ./machine { kill, leave, on_machine, open, press, screen, usual_file }
+import ./machine { kill, leave, on_machine, open, press, saved_cargo, screen, usual_file }
 import ./screens { render }
 
 test "the game is kept under XDG_STATE_HOME, unless that's empty" with scenarios {
@@ -41,6 +41,18 @@ test "a van that has left survives a kill, and its answer isn't kept" with scena
   })
 }
 
+test "a shortest load that was shown first still counts, and is saved once it's sent"
+    with scenarios {
+  on_machine(() => {
+    window = open()
+    expect press(window, "stablelamp{enter}?").contains("A shortest load  lstablemp")
+    receipt = press(window, "{escape}{ctrl_u}lstablemp{enter}")
+    expect receipt.contains("★ A perfect load! No shorter one exists.")
+    expect press(window, "{escape}{escape}").contains(" 1  The first trip           9     9 ★\n")
+    expect read_file(usual_file) == file_of(["current 1", "cargo 1 lstablemp", "best 1 lstablemp"])
+  })
+}
+
 test "a receipt waits for its save" with scenarios {
   on_machine(() => {
     window = open()
@@ -49,6 +61,15 @@ test "a receipt waits for its save" with scenarios {
     expect not press(window, enter).contains("A perfect load!")
     expect scenarios.becomes_true(10s, () => screen(window).contains("A perfect load!"))
     expect read_file(usual_file) == file_of(["current 1", "cargo 1 stablamep", "best 1 stablamep"])
+  })
+}
+
+test "Alt-Backspace counts as Esc, so it opens the menu and saves every letter" with scenarios {
+  on_machine(() => {
+    window = open()
+    expect press(window, "lamp{escape}{backspace}").contains("All moves")
+    expect read_file(usual_file) == file_of(["current 1", "cargo 1 lamp"])
+    expect press(window, enter).contains("Letters 4")
   })
 }
 
@@ -109,6 +130,20 @@ test "a bad file that turns up is a failed save, until it's gone" with scenarios
     expect screen(second).contains("2/12")
     expect press(second, escape).contains(" 1  The first trip           9     9 ★")
     expect press(second, "{up}{enter}").contains("│   s t a b l a m e p  │")
+  })
+}
+
+test "a save that fails at its last sync has changed the file, and the next one changes it back"
+    with scenarios {
+  on_machine(() => {
+    write_file(usual_file, file_of(["current 1", "cargo 1 lamp"]))
+    window = open()
+    set_disk_fault(:error_after(2))  // A save takes three syncs.
+    expect press(window, "x{escape}").contains("Not saved:") and saved_cargo() == "lampx"
+    set_disk_fault(:ok)
+    menu = press(window, "{enter}{ctrl_z}{escape}")
+    expect menu.contains("All moves") and not menu.contains("Not saved")
+    expect read_file(usual_file) == file_of(["current 1", "cargo 1 lamp"])
   })
 }
 

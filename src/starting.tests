@@ -1,4 +1,5 @@
-// What a start brings back from the saved game, and which files it refuses.
+// What a start brings back from the saved game, and which files and options it refuses.
+// test/starting.stet has the things that aren't files.
 import server/scenarios { read_file, write_file }
 import /test/keys { ctrl_c, ctrl_r, ctrl_u, ctrl_z, down, enter, escape, home, pasted, quit, tab }
 import ./files { file_of }
@@ -35,6 +36,19 @@ test "a saved game opens on its current move, with each cursor at its cargo's en
   expect screen_after("{escape}{home}{enter}p", game: game).contains("│   l a m p · ")
   expect not screen_after("{escape}{home}{enter}?", game: game).contains("A shortest load")
   expect not screen_after("", game: game).contains("Dropped")
+}
+
+test "a file's lines are read in any order, and the next save sorts them" with scenarios {
+  on_machine(() => {
+    write_file(usual_file, file_of([
+      "current 2", "best 2 kepladttler", "cargo 1 lamp", "cargo 2 kettle",
+    ]))
+    window = open()
+    expect screen(window).contains("Packed 1 of 3   Letters 6   Target 11   Your best 11\n")
+    _ = press(window, escape)
+    expect read_file(usual_file)
+      == file_of(["current 2", "cargo 1 lamp", "cargo 2 kettle", "best 2 kepladttler"])
+  })
 }
 
 test "Ctrl-R brings back a best from an earlier sitting" with scenarios {
@@ -110,5 +124,17 @@ test "a file that can't be read is refused" with scenarios {
     window = open("--save game")
     expect window.exit_code() == 1
     expect window.terminal_output().lines() == ["one-van: \"game\": access is denied"]
+  })
+}
+
+test "a mistake in the options is named, and the game doesn't start" with scenarios {
+  (arguments, message) = each(
+    ("--frob", "one-van: unknown option --frob (see --help)"),
+    ("--save", "one-van: --save needs a value after it: FILE (see --help)"),
+  )
+
+  on_machine(() => {
+    window = open(arguments)
+    expect window.exit_code() == 2 and window.terminal_output().lines() == [message]
   })
 }

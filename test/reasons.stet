@@ -1,6 +1,6 @@
 // Checks why the built program says that it can't save. The simulated machine has no limits on
 // files, so it can't show a reason that comes from those.
-import ./keys { enter }
+import ./keys { ctrl_c, enter }
 import ./window { Window, remove_saved_game, save_folder, shell, state_folder, usual_file }
 
 // Where something is in the way, and of which save.
@@ -26,7 +26,8 @@ fn save_past(obstacle: Obstacle, place: Place) {
   window.send("stablamep{enter}")
   window.wait_for("A perfect load!")
   if not window.text().contains("Not saved: it isn't a folder\n") { panic("{window.text()}") }
-  lines = window.interrupt()
+  window.send(ctrl_c)
+  lines = window.last_words(code: 130)
   if lines != ["one-van: {place.save}: Not saved: it isn't a folder"] { panic("it said {lines}") }
   _ = shell("test -p {place.obstacle} || test \"$(cat {place.obstacle})\" = milk")
 }

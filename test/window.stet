@@ -5,7 +5,7 @@ import settings
 import tasks
 import unix { SignalKind }
 import extra/tui
-import ./keys { ctrl_c, pasted, quit }
+import ./keys { pasted, quit }
 
 // Each script starts in an empty folder. Its windows share the saved game that's made there.
 pub const state_folder = "state"
@@ -19,6 +19,13 @@ pub type Window { child: exec.Child, terminal: net.ConnId, screen: tui.Pane }
 
 // Starts from whatever an earlier window saved.
 pub fn Window.open(save: Text? = none) -> Window {
+  var window = Window.start(save)
+  window.wait_for("Target")
+  window
+}
+
+// Doesn't wait for the first screen.
+pub fn Window.start(save: Text?) -> Window {
   program = settings.program("PROGRAM") else panic("PROGRAM isn't set")
   options = exec.Start {
     input: :terminal,
@@ -35,9 +42,7 @@ pub fn Window.open(save: Text? = none) -> Window {
   if save is some(file) { words.append(["--save", file]) }
   :started(child) = exec.start(exec.any_command(words), options) else panic("it didn't start")
   terminal = Exec.stream(child, :input) else panic("it has no terminal")
-  var window = Window { child, terminal, screen: tui.Pane.new(80, 24, 0) }
-  window.wait_for("Target")
-  window
+  Window { child, terminal, screen: tui.Pane.new(80, 24, 0) }
 }
 
 pub fn Window.new_game() -> Window {
@@ -133,11 +138,11 @@ pub fn Window.expect_end(self, exit: Exit, limit: Duration) {
   if ending != :killed(exit.signal.number) { panic("{exit} should end it, but it's {ending}") }
 }
 
-// Leaves by Ctrl-C, and returns the lines that are then on the shell's screen.
-pub fn Window.interrupt(edit self) -> List<Text> {
-  @send(ctrl_c)
+// Waits for it to exit with this code, and returns the lines that are then on the shell's screen.
+pub fn Window.last_words(edit self, code: Int) -> List<Text> {
   @watch(10s)
-  if exec.wait_for_end(@child) is not :exited(130) { panic("it didn't end by Ctrl-C") }
+  ending = tasks.limit_waits(10s, () => exec.wait_for_end(@child))
+  if ending != :exited(code) { panic("it should exit with {code}, but it's {ending}") }
   @text().trim().lines().map(line => copy line)
 }
 
