@@ -42,21 +42,31 @@ data Model {
   has_notice: Bool = false,
 }
 
+fn Page.is_to_be_written(self) -> Bool { @cargo != @last_saved or @has_failed_to_save }
+
 fn Model.save(edit self) {
-  @has_notice = @is_disk_full
-  if not @is_disk_full { @archive.current = @current }
+  if @is_disk_full { @fail_to_save() } else { @write_archive() }
+}
+
+// The file is left as it was, and each cargo that should have been written is still owed.
+fn Model.fail_to_save(edit self) {
+  @has_notice = true
+  for edit page in @pages {
+    if page.is_to_be_written() { page.has_failed_to_save = true }
+  }
+}
+
+fn Model.write_archive(edit self) {
+  @has_notice = false
+  @archive.current = @current
   for number in 0..@pages.size {
     edit page = @pages[number]
-    edit kept = @archive.pages[number]
-    if not @is_disk_full {
-      for load in page.sent { kept.sent.push_unique(load) }
+    edit in_file = @archive.pages[number]
+    for load in page.sent { in_file.sent.push_unique(load) }
+    if page.is_to_be_written() {
+      (in_file.cargo, in_file.cursor) = (page.cargo, page.cargo.size)
+      (page.last_saved, page.has_failed_to_save) = (page.cargo, false)
     }
-
-    if page.cargo == page.last_saved and not page.has_failed_to_save { continue }
-    page.has_failed_to_save = @is_disk_full
-    if @is_disk_full { continue }
-    page.last_saved = page.cargo
-    (kept.cargo, kept.cursor) = (page.cargo, page.cargo.size)
   }
 }
 
@@ -206,10 +216,10 @@ fn Game.expect_agreement(edit self) {
     expect puzzle.trip.best == page.best()
   }
 
-  kept = game_in(file)
-  expect kept.current == @model.archive.current
+  in_file = game_in(file)
+  expect in_file.current == @model.archive.current
   for number, page in @model.archive.pages {
-    expect kept.moves[number].cargo == page.cargo and kept.moves[number].best == page.best()
+    expect in_file.moves[number].cargo == page.cargo and in_file.moves[number].best == page.best()
   }
 
   if not @model.has_quit { @model.expect_screen(frame) }
