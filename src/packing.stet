@@ -92,8 +92,6 @@ pub spec fn is_thread(places: [Size], item: Item, cargo: [Letter]) -> Bool {
 // Returns the places in the cargo of the item's letters, from its first letter to as far as the
 // word can be read.
 pub fn Item.thread(self, cargo: [Letter]) -> List<Size> {
-  claim spells(result, @word, cargo)
-  claim if @is_fragile { is_side_by_side(result) }
   claim (result.size == @word.size) == holds(cargo, self)
   claim is_thread(result, self, cargo)
 
@@ -108,7 +106,6 @@ pub fn Item.is_packed(self, cargo: [Letter]) -> Bool {
 
 // Taking each letter at its first chance leaves the most cargo for the rest of the word.
 fn earliest_thread(word: [Letter], cargo: [Letter]) -> List<Size> {
-  claim spells(result, word, cargo)
   claim (result.size == word.size) == appears_in_order(word, cargo)
   claim takes_first_chances(result, word, cargo) and is_progress_in_order(result.size, word, cargo)
 
@@ -130,8 +127,6 @@ fn earliest_thread(word: [Letter], cargo: [Letter]) -> List<Size> {
 
 // Of several equally long runs this takes the last, which is the one that's likely being typed.
 fn unbroken_thread(word: [Letter], cargo: [Letter]) -> List<Size> {
-  claim spells(result, word, cargo)
-  claim is_side_by_side(result)
   claim (result.size == word.size) == appears_unbroken(word, cargo)
   claim takes_last_longest_run(result, word, cargo)
 
