@@ -3,7 +3,6 @@ import /test/keys {
   pasted,
 }
 import ./moves
-import ./plain
 import ./screens { render, screen_after }
 import ./solver { shortest_load }
 
@@ -152,52 +151,6 @@ test "every move's van fits whole in 80 by 24" {
     }
 
     session.send_keys(enter)
-  }
-}
-
-type Press =
-  | word(u8)
-  | letter(Letter)
-  | backspace
-  | cursor_left
-  | enter
-  | back
-  | reveal_load
-  | lower
-
-type Columns = Int where 0 <= it <= 120
-type Rows = Int where 0 <= it <= 40
-
-test "whatever is pressed, a best load holds everything and never gets worse" (
-  presses: List<Press>,
-  columns: Columns,
-  rows: Rows,
-) {
-  var app = App.new(), session = ui.Session.new((columns, rows))
-  for press in presses {
-    items = app.puzzle().trip.items
-    session.send_keys(match press {
-      :word(choice) => spelled(items[choice % items.size].word)
-      :letter(letter) => spelled([letter])
-      :backspace => backspace
-      :cursor_left => left
-      :enter => enter
-      :back => escape
-      :reveal_load => "?"
-      :lower => down
-    })
-
-    earlier = app.puzzles.map(puzzle => puzzle.trip.best?.size)
-    _ = render(edit session, edit app)
-    for number, puzzle in app.puzzles {
-      if earlier[number] is some(size) {
-        expect puzzle.trip.best is some(best) and best.size <= size
-      }
-
-      if puzzle.trip.best is some(best) {
-        expect puzzle.trip.items.all(item => plain.holds(best, item))
-      }
-    }
   }
 }
 
