@@ -41,8 +41,8 @@ pub type Screen =
   | packing
   | refused  // Still packing, just after trying to send a van that lacks something.
   | receipt
-  | answer    // Shows a shortest load.
-  | overview  // Lists the moves, with the current one selected.
+  | answer  // Shows a shortest load.
+  | menu    // Lists the moves, with the current one selected.
 
 // How the latest save went, unless another is due before the next screen is drawn.
 pub type Saving = done | due | failed(reason: Text)
@@ -219,21 +219,21 @@ pub fn App.resume_packing(edit self) {
   @screen = :packing
 }
 
-pub fn App.show_overview(edit self) {
-  claim @screen is :overview and @current == old @current and @puzzles == old @puzzles
+pub fn App.open_menu(edit self) {
+  claim @screen is :menu and @current == old @current and @puzzles == old @puzzles
   claim @saving is :due
 
-  @screen = :overview
+  @screen = :menu
   @saving = :due
 }
 
-// Moves are chosen in the overview. Any other screen would be about the move that was left.
+// Moves are chosen in the menu. Any other screen would be about the move that was left.
 pub fn App.select(edit self, number: Size) {
   require number < @puzzles.size
-  claim @screen is :overview and @current == number and @puzzles == old @puzzles
+  claim @screen is :menu and @current == number and @puzzles == old @puzzles
 
   @current = number
-  @screen = :overview
+  @screen = :menu
 }
 
 pub fn App.next_move(edit self) {
@@ -241,10 +241,10 @@ pub fn App.next_move(edit self) {
   claim if old @current + 1 < @puzzles.size {
     @current == old @current + 1 and @screen is :packing
   } else {
-    @current == old @current and @screen is :overview
+    @current == old @current and @screen is :menu
   }
 
-  if @current + 1 == @puzzles.size { return @show_overview() }
+  if @current + 1 == @puzzles.size { return @open_menu() }
   @current += 1
   @screen = :packing
   @saving = :due

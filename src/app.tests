@@ -8,5 +8,5 @@ test "a receipt or an answer doesn't follow the player to another move" {
   if each(false, true) { app.show_answer() }
   app.select(1)
   app.show_answer()
-  expect app.screen is :overview and app.puzzle().trip.best is none
+  expect app.screen is :menu and app.puzzle().trip.best is none
 }

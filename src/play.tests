@@ -79,7 +79,7 @@ fn Model.missing(self) -> List<Item> {
 }
 
 fn Model.type_letter(edit self, letter: Letter) {
-  if @screen is :overview and letter == 'q' { @has_quit = true }
+  if @screen is :menu and letter == 'q' { @has_quit = true }
   @insert([letter])
 }
 
@@ -103,7 +103,7 @@ fn Model.press(edit self, key: Key) {
   }
 
   has_gone_on = key is :enter and screen is :receipt | :answer
-  if has_gone_on or (@screen != screen and @screen is :receipt | :overview) { @save() }
+  if has_gone_on or (@screen != screen and @screen is :receipt | :menu) { @save() }
 }
 
 fn Model.obey(edit self, key: Key) {
@@ -121,7 +121,7 @@ fn Model.obey(edit self, key: Key) {
     } else {
       @screen = :refused
     }
-    (:packing | :refused, :escape) => @screen = :overview
+    (:packing | :refused, :escape) => @screen = :menu
     (:packing | :refused, :up | :down | :question) => {}
     (:packing | :refused, :recall) => if @pages[@current].best() is some(best) {
       (@pages[@current].cargo, @pages[@current].cursor) = (best, best.size)
@@ -132,13 +132,13 @@ fn Model.obey(edit self, key: Key) {
       @screen = :packing
     }
     (:receipt, :question) => @screen = :answer
-    (:receipt | :answer, :enter) if @current == last => @screen = :overview
+    (:receipt | :answer, :enter) if @current == last => @screen = :menu
     (:receipt | :answer, :enter) => (@current, @screen) = (@current + 1, :packing)
-    (:receipt | :answer, :escape) | (:overview, :enter | :escape) => @screen = :packing
-    (:overview, :up) => @current = max(@current - 1, 0)
-    (:overview, :down) => @current = min(@current + 1, last)
-    (:overview, :home) => @current = 0
-    (:overview, :end) => @current = last
+    (:receipt | :answer, :escape) | (:menu, :enter | :escape) => @screen = :packing
+    (:menu, :up) => @current = max(@current - 1, 0)
+    (:menu, :down) => @current = min(@current + 1, last)
+    (:menu, :home) => @current = 0
+    (:menu, :end) => @current = last
     else => {}
   }
 }
@@ -234,7 +234,7 @@ fn Model.expect_screen(self, frame: Frame) {
   if @screen is not :answer { @expect_no_spoiler(text) }
   is_cramped = frame.columns < 48 or frame.rows < 17
   if frame.columns >= 25 and frame.rows >= 1 {  // That's room for the message and the margins.
-    expect text.contains("Make the window larger.") == (is_cramped and @screen is not :overview)
+    expect text.contains("Make the window larger.") == (is_cramped and @screen is not :menu)
   }
 
   if is_cramped { return expect_no_van(text) }
@@ -249,7 +249,7 @@ fn Model.expect_screen(self, frame: Frame) {
       expect answer.size == target and @items().all(item => plain.holds(answer, item))
       expect_truthful(frame, move, answer, target, cursor: none)
     }
-    :overview => expect_no_van(text)
+    :menu => expect_no_van(text)
   }
 
   // A smaller window may cut a line short.
@@ -258,8 +258,7 @@ fn Model.expect_screen(self, frame: Frame) {
     for line in @wanted_lines() { expect shown.has(line) }
     can_recall = @screen is :packing | :refused and page.best() is not none
     expect text.contains("restore best") == can_recall
-    expect text.contains("ctrl+z undo")
-      == (@screen is not :overview and not page.earlier.is_empty())
+    expect text.contains("ctrl+z undo") == (@screen is not :menu and not page.earlier.is_empty())
     expect not shown[shown.size - 1].contains("…")
     expect shown.has("Not saved: the disk is full") == @has_notice
   }
@@ -286,7 +285,7 @@ fn Model.wanted_lines(self) -> List<Text> {
     :refused => [title, "Wait! Still on the curb: {missing}"]
     :receipt => [title, @status()] + @receipt_lines()
     :answer => [title] + @answer_lines()
-    :overview => @menu_lines()
+    :menu => @menu_lines()
   }
 }
 
@@ -469,7 +468,7 @@ test "every key does what it should on every screen, of the first move, a middle
     :refused => game.press([:escape, :home, :delete, :right, :enter])
     :receipt => {}
     :answer => game.press([:question])
-    :overview => game.press([:escape, :escape])
+    :menu => game.press([:escape, :escape])
   }
 
   game.expect_agreement()
@@ -508,7 +507,7 @@ test "a whole game adds up, move by move" {
     game.expect_agreement()
   }
 
-  expect game.app.screen is :overview
+  expect game.app.screen is :menu
 }
 
 test "a worse load gets its own receipt, and going on leaves the next move as it was" {

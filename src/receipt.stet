@@ -1,8 +1,9 @@
 // Compares a load that was sent with the shortest possible one.
 import extra/term_ui as ui
 import extra/tui { Run, Style }
+import ./columns { column_width }
 import ./packing { Letter, holds_all }
-import ./styles { bold, column_width, good, muted }
+import ./styles { bold, good, muted }
 import ./trip { Trip }
 
 pub fn show(trip: Trip, cargo: [Letter]) {

@@ -4,7 +4,7 @@ import extra/tui { Event, Run }
 import ./app { App, Puzzle }
 import ./diagram
 import ./line { Edit }
-import ./overview
+import ./menu
 import ./packing { Letter, holds_all, spelled }
 import ./receipt
 import ./solver
@@ -38,7 +38,7 @@ pub fn show(edit app: App) {
       :packing | :refused => packing_screen(edit app)
       :receipt => receipt_screen(edit app)
       :answer => answer_screen(edit app)
-      :overview => overview.show(edit app)
+      :menu => menu.show(edit app)
     }
 
     undo_key(edit app)
@@ -48,7 +48,7 @@ pub fn show(edit app: App) {
 
 // Ctrl-Z is taken even when it does nothing, or it would suspend the game.
 fn undo_key(edit app: App) {
-  can_undo = app.screen is not :overview and app.puzzle().line.can_undo()
+  can_undo = app.screen is not :menu and app.puzzle().line.can_undo()
   is_pressed = ui.is_pressed(:char('z'), mods: :ctrl, help: if can_undo { "undo" } else { "" })
   if is_pressed and can_undo { app.undo() }
 }
@@ -62,11 +62,7 @@ fn help() {
 
 fn header(app: App) {
   position = "{app.current + 1}/{app.puzzles.size}"
-  title = if app.screen is :overview {
-    "All moves"
-  } else {
-    "{position}  {app.puzzle().move.title}"
-  }
+  title = if app.screen is :menu { "All moves" } else { "{position}  {app.puzzle().move.title}" }
 
   ui.row(gap: 2, () => {
     ui.label(title, style: bold)
@@ -105,7 +101,7 @@ fn packing_screen(edit app: App) {
 
   if ui.is_pressed(:enter, help: "send van") { app.send_van() }
   if ui.is_pressed(:char('u'), mods: :ctrl, help: "clear") { app.edit_cargo(:clear) }
-  if ui.is_pressed(:escape, help: "menu") { app.show_overview() }
+  if ui.is_pressed(:escape, help: "menu") { app.open_menu() }
   has_best = app.puzzle().trip.best is not none
   if has_best and ui.is_pressed(:char('r'), mods: :ctrl, help: "restore best") { app.recall_best() }
 }

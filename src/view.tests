@@ -125,7 +125,7 @@ test "a fragile item with a gap stays on the curb" {
   expect screen_after("{escape}{down.repeat(4)}{enter}chervastete{enter}").contains("curb: vase\n")
 }
 
-test "the overview shows each best result, even after a worse one" {
+test "the menu shows each best result, even after a worse one" {
   keys = "stablamep{enter}{escape}x{enter}{enter}kettleladleplatter{enter}{escape}"
   expect screen_after(keys).contains("Target 11   Your best 18")
   screen = screen_after("{keys}{escape}")

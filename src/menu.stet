@@ -1,8 +1,9 @@
-// The list of moves, with the player's best result on each.
+// The menu, which lists the moves with the player's best result on each.
 import extra/term_ui as ui
 import extra/tui { Style }
 import ./app { App, Puzzle }
-import ./styles { bold, column_width, good }
+import ./columns { column_width }
+import ./styles { bold, good }
 import ./trip { Trip }
 
 pub fn show(edit app: App) {
