@@ -1,41 +1,12 @@
 // The state of the whole game, and what the player can do to it. This module knows nothing about
 // the screen.
-import ./line { Edit, Line, is_edited, is_remembered, is_taken_back }
-import ./moves { Move }
+import ./line { Edit, is_edited, is_remembered, is_taken_back }
+import ./moves
 import ./packing { Letter, holds_all }
+import ./puzzle { Puzzle, is_fully_packed, is_resumed }
 import ./saved { SavedGame, SavedMove }
 import ./solver
 import ./trip { Trip }
-
-// Each move keeps what was typed for it, so that the player can leave and come back.
-pub type Puzzle { pub readonly move: Move, pub readonly trip: Trip, pub readonly line: Line }
-  // The ticks and threads are drawn for the move's items, and the van is judged by the trip's.
-  claim @trip.items == @move.mira + @move.theo
-
-fn Puzzle.new(move: Move, kept: SavedMove) -> Puzzle {
-  claim result.move == move and is_resumed(result, kept)
-
-  var trip = Trip.new(move.items())
-  if kept.best is some(best) { _ = trip.send(best) }
-  Puzzle { move, trip, line: Line.new(kept.cargo) }
-}
-
-// The cargo comes back with the cursor at its end and nothing to take back. The best comes back
-// only if it packs.
-spec fn is_resumed(puzzle: Puzzle, kept: SavedMove) -> Bool {
-  puzzle.line.letters == kept.cargo
-    and puzzle.line.cursor == kept.cargo.size
-    and puzzle.line.past().size == 0
-    and if kept.best is some(best) and holds_all(best, puzzle.move.mira + puzzle.move.theo) {
-      puzzle.trip.best == kept.best
-    } else {
-      puzzle.trip.best is none
-    }
-}
-
-pub spec fn is_fully_packed(puzzle: Puzzle) -> Bool {
-  holds_all(puzzle.line.letters, puzzle.move.mira + puzzle.move.theo)
-}
 
 pub type Screen =
   | packing
@@ -129,8 +100,8 @@ pub fn App.new(game: SavedGame = SavedGame.new()) -> App {
   puzzles =
     List.filled_by(game.moves.size, number => Puzzle.new(moves.all[number], game.moves[number]))
   var dropped = List<Size>()
-  for number, kept in game.moves {
-    if kept.best is not none and puzzles[number].trip.best is none { dropped.push(number) }
+  for number, in_file in game.moves {
+    if in_file.best is not none and puzzles[number].trip.best is none { dropped.push(number) }
   }
 
   last_saves = game.moves.map(kept => LastSave.kept(Frozen.of(kept.cargo)))
@@ -150,7 +121,7 @@ pub fn App.edit_cargo(edit self, change: Edit) {
   claim is_edited((old self).puzzle().line, change, @puzzle().line)
   claim is_remembered((old self).puzzle().line, @puzzle().line)
 
-  @puzzles[@current].line.apply(change)
+  @puzzles[@current].edit_cargo(change)
   @screen = :packing
 }
 
@@ -164,10 +135,8 @@ pub fn App.recall_best(edit self) {
     identical(self, old self)
   }
 
-  edit puzzle = @puzzles[@current]
-  best = puzzle.trip.best else return
-  puzzle.line.replace_all(best)
-  @screen = :packing
+  has_best = @puzzles[@current].recall_best()
+  if has_best { @screen = :packing }
 }
 
 // Takes back the latest change on this move, if there is one.
@@ -179,20 +148,9 @@ pub fn App.undo(edit self) {
     identical(self, old self)
   }
 
-  edit line = @puzzles[@current].line
-  if not line.can_undo() { return }
-  line.undo()
+  if not @puzzle().line.can_undo() { return }
+  @puzzles[@current].undo()
   @screen = :packing
-}
-
-// Ctrl-Z straight after a change, to a cargo or by bringing back its best, gives exactly the cargo
-// and cursor from just before it.
-pub proof fn a_slip_loses_nothing(was: Line, slipped: Line, now: Line) {
-  require slipped.letters != was.letters and is_remembered(was, slipped)
-  claim slipped.past().size > 0
-  claim if is_taken_back(slipped, now) {
-    now.letters == was.letters and now.cursor == was.cursor and now.past() == was.past()
-  }
 }
 
 pub fn App.send_van(edit self) {
@@ -200,8 +158,7 @@ pub fn App.send_van(edit self) {
   claim @current == old @current and @puzzle().line == (old self).puzzle().line
   claim @saving == if @screen is :receipt { Saving.due } else { old @saving }
 
-  edit puzzle = @puzzles[@current]
-  has_left = puzzle.trip.send(puzzle.line.letters)
+  has_left = @puzzles[@current].send_van()
   @screen = if has_left { :receipt } else { :refused }
   if has_left { @saving = :due }
 }

@@ -141,3 +141,12 @@ pub fn Line.undo(edit self) {
   @cursor = change.cursor_before
   @latest = change.earlier
 }
+
+// Taking back a change straight away gives exactly the letters and cursor from just before it.
+pub proof fn a_slip_loses_nothing(was: Line, slipped: Line, now: Line) {
+  require slipped.letters != was.letters and is_remembered(was, slipped)
+  claim slipped.past().size > 0
+  claim if is_taken_back(slipped, now) {
+    now.letters == was.letters and now.cursor == was.cursor and now.past() == was.past()
+  }
+}

@@ -1,8 +1,9 @@
 // The menu, which lists the moves with the player's best result on each.
 import extra/term_ui as ui
 import extra/tui { Style }
-import ./app { App, Puzzle }
+import ./app { App }
 import ./columns { column_width }
+import ./puzzle { Puzzle }
 import ./styles { bold, good }
 import ./trip { Trip }
 

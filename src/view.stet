@@ -1,11 +1,12 @@
 // What the screen shows, and what each key does.
 import extra/term_ui as ui
 import extra/tui { Event, Run }
-import ./app { App, Puzzle }
+import ./app { App }
 import ./diagram
 import ./line { Edit }
 import ./menu
 import ./packing { Letter, holds_all, spelled }
+import ./puzzle { Puzzle }
 import ./receipt
 import ./solver
 import ./styles { bad, bold, good, muted }
