@@ -4,6 +4,7 @@ import ./line { Edit, is_edited, is_remembered, is_taken_back }
 import ./moves
 import ./packing { Letter, holds_all }
 import ./puzzle { Puzzle, is_fully_packed, is_resumed }
+import ./save_record { SaveRecord, Status, is_all_saved, is_as_saved, is_recorded, needs_writing }
 import ./saved { SavedGame, SavedMove }
 import ./solver
 import ./trip { Trip }
@@ -15,24 +16,14 @@ pub type Screen =
   | answer  // Shows a shortest load.
   | menu    // Lists the moves, with the current one selected.
 
-// How the latest save went, unless another is due before the next screen is drawn.
-pub type Saving = done | due | failed(reason: Text)
-
-// What became of a move's cargo at this window's last save. The game's state is copied for each
-// key, and Frozen lets those copies share the letters.
-pub type LastSave =
-  | kept(Frozen<List<Letter>>)  // Until the first save, these are the letters that it started with.
-  | missed  // A save that failed tried to write it, so the file may have the old one or the new.
-
 pub type App {
   pub readonly puzzles: List<Puzzle>,
   pub readonly current: Size = 0,
   pub readonly screen: Screen = :packing,
   // The moves whose saved best doesn't pack, until the player has been told.
   pub readonly dropped: List<Size> = [],
-  pub readonly last_saves: List<LastSave>,  // one for each move
-  pub readonly saving: Saving = :done,
-} where current < puzzles.size and last_saves.size == puzzles.size
+  pub readonly saves: SaveRecord,
+} where current < puzzles.size and saves.baselines.size == puzzles.size
   // A receipt or an answer is only for a cargo that holds everything, and that has been counted.
   claim if @screen is :receipt | :answer {
     puzzle = @puzzles[@current]
@@ -55,9 +46,10 @@ pub type App {
       (old @screen is :receipt | :answer) and @current == old @current and @puzzles == old @puzzles
     }
   }
-  // Only a save can meet the need for one, clear its notice, or make a change count as saved.
+  // Only a save can meet the need for one, clear its notice, or make a cargo count as saved.
   claim every method except [record_save] {
-    (@saving is :due or @saving == old @saving) and @last_saves == old @last_saves
+    (@saves.status is :due or @saves.status == old @saves.status)
+      and @saves.baselines == old @saves.baselines
   }
   // Only an edit changes a cargo.
   claim every method except [edit_cargo, recall_best, undo] {
@@ -89,7 +81,7 @@ spec fn keeps_best_honest(was: App, now: App) -> Bool {
 
 pub fn App.new(game: SavedGame = SavedGame.new()) -> App {
   claim result.current == game.current and result.screen is :packing
-  claim result.saving is :done and result.is_all_saved()
+  claim result.saves.status is :done and is_all_saved(result.saves, result.puzzles)
   claim result.puzzles.size == game.moves.size and every number in 0..game.moves.size {
     result.puzzles[number].move == moves.all[number]
       and is_resumed(result.puzzles[number], game.moves[number])
@@ -104,8 +96,7 @@ pub fn App.new(game: SavedGame = SavedGame.new()) -> App {
     if in_file.best is not none and puzzles[number].trip.best is none { dropped.push(number) }
   }
 
-  last_saves = game.moves.map(kept => LastSave.kept(Frozen.of(kept.cargo)))
-  App { puzzles, current: game.current, dropped, last_saves }
+  App { puzzles, current: game.current, dropped, saves: SaveRecord.new(game) }
 }
 
 pub fn App.dismiss_dropped(edit self) {
@@ -156,11 +147,11 @@ pub fn App.undo(edit self) {
 pub fn App.send_van(edit self) {
   claim @screen == if is_fully_packed((old self).puzzle()) { Screen.receipt } else { :refused }
   claim @current == old @current and @puzzle().line == (old self).puzzle().line
-  claim @saving == if @screen is :receipt { Saving.due } else { old @saving }
+  claim @saves.status == if @screen is :receipt { Status.due } else { old @saves.status }
 
   has_left = @puzzles[@current].send_van()
   @screen = if has_left { :receipt } else { :refused }
-  if has_left { @saving = :due }
+  if has_left { @saves.mark_due() }
 }
 
 pub fn App.show_answer(edit self) {
@@ -178,10 +169,10 @@ pub fn App.resume_packing(edit self) {
 
 pub fn App.open_menu(edit self) {
   claim @screen is :menu and @current == old @current and @puzzles == old @puzzles
-  claim @saving is :due
+  claim @saves.status is :due
 
   @screen = :menu
-  @saving = :due
+  @saves.mark_due()
 }
 
 // Moves are chosen in the menu. Any other screen would be about the move that was left.
@@ -194,7 +185,7 @@ pub fn App.select(edit self, number: Size) {
 }
 
 pub fn App.next_move(edit self) {
-  claim @puzzles == old @puzzles and @saving is :due
+  claim @puzzles == old @puzzles and @saves.status is :due
   claim if old @current + 1 < @puzzles.size {
     @current == old @current + 1 and @screen is :packing
   } else {
@@ -204,43 +195,15 @@ pub fn App.next_move(edit self) {
   if @current + 1 == @puzzles.size { return @open_menu() }
   @current += 1
   @screen = :packing
-  @saving = :due
+  @saves.mark_due()
 }
 
-// Whether the next save puts this move's cargo in place of the file's.
-fn App.writes_cargo(self, number: Size) -> Bool {
-  require number < @puzzles.size
-
-  match @last_saves[number] {
-    :kept(letters) => letters.value != @puzzles[number].line.letters
-    :missed => true
-  }
-}
-
-pub spec fn App.is_all_saved(self) -> Bool {
-  every number in 0..@puzzles.size {
-    @last_saves[number] is :kept(letters) and letters.value == @puzzles[number].line.letters
-  }
-}
-
-// After a failure, the next save writes each cargo that this one tried to.
+// Takes the reason why a save failed, or none if it worked.
 pub fn App.record_save(edit self, failure: Text?) {
-  claim identical(self, App { ..old self, last_saves: @last_saves, saving: @saving })
-  claim if failure is some(reason) {
-    @saving == :failed(reason) and every number in 0..@puzzles.size {
-      was = (old @last_saves)[number]
-      @last_saves[number] == if (old self).writes_cargo(number) { LastSave.missed } else { was }
-    }
-  } else {
-    @saving is :done and @is_all_saved()
-  }
+  claim identical(self, App { ..old self, saves: @saves })
+  claim is_recorded(old @saves, @puzzles, failure, @saves)
 
-  @last_saves = List.filled_by(@puzzles.size, number => {
-    if not @writes_cargo(number) { return @last_saves[number] }
-    if failure is none { LastSave.kept(Frozen.of(@puzzles[number].line.letters)) } else { :missed }
-  })
-
-  @saving = if failure is some(reason) { :failed(reason) } else { :done }
+  @saves.add(@puzzles, failure)
 }
 
 // Returns what to save, given what the file holds now, which may be another window's work.
@@ -251,10 +214,11 @@ pub fn App.merged_into(self, file: SavedGame) -> SavedGame {
   claim is_merged(self, file, result)
 
   merged = List.filled_by(@puzzles.size, number => {
-    (puzzle, kept) = (@puzzles[number], file.moves[number])
+    (puzzle, in_file) = (@puzzles[number], file.moves[number])
+    writes_cargo = needs_writing(@saves.baselines[number], puzzle.line.letters)
     SavedMove {
-      cargo: if @writes_cargo(number) { puzzle.line.letters } else { kept.cargo },
-      best: best_to_keep(puzzle.trip, kept.best),
+      cargo: if writes_cargo { puzzle.line.letters } else { in_file.cargo },
+      best: best_to_keep(puzzle.trip, in_file.best),
     }
   })
 
@@ -276,9 +240,8 @@ pub spec fn is_merged(app: App, was: SavedGame, now: SavedGame) -> Bool {
     and now.moves.size == app.puzzles.size
     and every number in 0..app.puzzles.size {
       (puzzle, earlier, later) = (app.puzzles[number], was.moves[number], now.moves[number])
-      is_as_saved =
-        app.last_saves[number] is :kept(letters) and letters.value == puzzle.line.letters
-      later.cargo == (if is_as_saved { earlier.cargo } else { puzzle.line.letters })
+      is_left_alone = is_as_saved(app.saves.baselines[number], puzzle.line.letters)
+      later.cargo == (if is_left_alone { earlier.cargo } else { puzzle.line.letters })
         and is_best_kept(puzzle.trip, earlier.best, later.best)
     }
 }
@@ -301,7 +264,8 @@ pub proof fn the_same_cargo_replaces_nothing(
   number: Size,
 ) {
   require file.moves.size == now.puzzles.size and number < now.puzzles.size
-  require earlier.is_all_saved() and now.last_saves == earlier.last_saves
+  require is_all_saved(earlier.saves, earlier.puzzles)
+    and now.saves.baselines == earlier.saves.baselines
   claim if now.merged_into(file) returns merged {
     letters = now.puzzles[number].line.letters
     if letters == earlier.puzzles[number].line.letters {

@@ -42,7 +42,7 @@ const screen_options = ui.Options {
 
 // The view runs again after each key, so what that key led to is saved before it's drawn.
 fn save_and_show(edit app: App, place: SaveFile?) {
-  claim before view.show(shown) { shown.saving is not :due }
+  claim before view.show(shown) { shown.saves.status is not :due }
 
   // A save counts as done only if the file was written.
   claim before App.record_save(_, failure) {
@@ -53,7 +53,7 @@ fn save_and_show(edit app: App, place: SaveFile?) {
   // Quitting drops the rest of them.
   if not tasks.yield_now() { return ui.quit() }
 
-  if app.saving is :due { app.record_save(save_file.save(app, place)) }
+  if app.saves.status is :due { app.record_save(save_file.save(app, place)) }
   view.show(edit app)
 }
 

@@ -173,7 +173,7 @@ fn Game.open(file: Str, archive: Archive) -> Game {
 
 // Stands in for the disk. machine.tests runs the real saves.
 fn save_if_due(edit app: App, edit file: Text, is_disk_full: Bool) {
-  if app.saving is not :due { return }
+  if app.saves.status is not :due { return }
   if is_disk_full { return app.record_save("the disk is full") }
   file = app.merged_into(game_in(file)).text()
   app.record_save(none)

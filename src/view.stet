@@ -75,7 +75,7 @@ fn header(app: App) {
 }
 
 fn notice(app: App) -> Text? {
-  if app.saving is :failed(reason) { return "Not saved: {reason}" }
+  if app.saves.status is :failed(reason) { return "Not saved: {reason}" }
   if app.dropped.is_empty() { return none }
   names = app.dropped.map(number => "move {number + 1}")
   "Dropped a saved best that doesn't pack: {names.join(", ")}"
