@@ -1,12 +1,10 @@
 // Which cargo and which best a save keeps, when another window has saved to the same file.
 import server/scenarios { read_file }
 import /test/keys { backspace, ctrl_c, ctrl_r, ctrl_u, ctrl_z, down, enter, escape, quit }
-import ./app { App }
 import ./files { file_of }
 import ./line { Edit }
 import ./machine { leave, on_machine, open, press, screen, usual_file }
-import ./packing { Letter, letters, spelled }
-import ./saved { SavedGame, SavedMove }
+import ./packing { letters, spelled }
 
 test "two windows keep each other's work" with scenarios {
   on_machine(() => {
@@ -33,7 +31,7 @@ fn best_after_merging(in_file: Str, sent: Str) -> List<Letter>? {
   var app = App.new()
   app.edit_cargo(:insert(letters(sent)))
   app.send_van()
-  app.merged_into(file_with("", in_file)).moves[0].best
+  merged(app, file_with("", in_file)).moves[0].best
 }
 
 test "a save keeps the shorter best, or the file's on a tie" {
@@ -71,11 +69,11 @@ test "a cargo isn't written after keys that leave its letters alone" {
   app.send_van()
   app.next_move()
   file = SavedGame { ..file_with("lamp", "stablamep"), current: 3 }
-  expect app.merged_into(file) == SavedGame { ..file, current: 1 }
+  expect merged(app, file) == SavedGame { ..file, current: 1 }
 }
 
 fn cargo_after_merging(app: App) -> Text {
-  spelled(app.merged_into(file_with("theirs", "")).moves[0].cargo)
+  spelled(merged(app, file_with("theirs", "")).moves[0].cargo)
 }
 
 test "clearing is written, but a letter that's erased and typed again isn't" {

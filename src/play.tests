@@ -5,6 +5,7 @@ import extra/tui { Frame }
 import /test/keys { Key, pasted }
 import ./app { App, Screen }
 import ./files { game_in }
+import ./merge { merged }
 import ./moves
 import ./packing { Item, Letter, letters, spelled }
 import ./picture { expect_truthful }
@@ -175,7 +176,7 @@ fn Game.open(file: Str, archive: Archive) -> Game {
 fn save_if_due(edit app: App, edit file: Text, is_disk_full: Bool) {
   if app.saves.status is not :due { return }
   if is_disk_full { return app.record_save("the disk is full") }
-  file = app.merged_into(game_in(file)).text()
+  file = merged(app, game_in(file)).text()
   app.record_save(none)
 }
 

@@ -4,6 +4,7 @@ import io
 import settings
 import tasks
 import ./app { App }
+import ./merge { merged }
 import ./saved { SavedGame }
 
 pub type SaveFile { folder: Path, pub readonly path: Path }
@@ -44,7 +45,7 @@ fn SaveFile.write(self, app: App) {
     // Failing leaves the file as it is, so one that isn't a saved game is never changed.
     claim if succeeds { saved.parse(contents else []) is not none }
 
-    app.merged_into(game_in(contents)).text().into_bytes()
+    merged(app, game_in(contents)).text().into_bytes()
   })
 }
 
