@@ -9,8 +9,8 @@ import tasks
 import terminal
 import extra/term_ui as ui
 import ./app { App }
-import ./output { Backlog, NeverBlocking, Unsent }
-import ./pastes { Input, Lookahead, WholePastes }
+import ./output { InterruptibleOutput, Unsent, UnsentBytes }
+import ./pastes { PasteTracker, Pastes, WholePastes }
 import ./save_file { NotASavedGame, SaveFile }
 import ./saved { SavedGame }
 import ./view
@@ -29,7 +29,9 @@ claim never uses view.show except [save_and_show]
 claim never uses files except [files.read, save_file.save]
 
 // How long the program has to finish after a signal such as SIGTERM. That's 30 s for a save that's
-// under way, and 30 s for the one on leaving.
+// under way, and 30 s for the one on leaving. When it's up, Stet's runtime stops the game, and
+// tries for up to 5 s more to put the terminal back. A frozen terminal takes all of that, which is
+// why README.md also gives 65 s.
 const time_to_stop = 60s
 
 // No key uses Alt, so Esc and a quick letter are two keys. A paste is one change, so it mustn't be
@@ -49,24 +51,36 @@ fn save_and_show(edit app: App, place: SaveFile?) {
     last save_file.save returned outcome and outcome == failure
   }
 
-  // A signal is only noticed at a wait, and there's none between keys that arrived together.
-  // Quitting drops the rest of them.
-  if not tasks.yield_now() { return ui.quit() }
-
   if app.saves.status is :due { app.record_save(save_file.save(app, place)) }
   view.show(edit app)
 }
 
-// Runs the view until it ends. Also returns the output that the terminal has yet to be sent.
-fn play(edit app: App, place: SaveFile?, screen: terminal.Screen) -> (ui.Ending, List<u8>) {
-  with Unsent = Backlog.new(), Stdout = NeverBlocking {}, ScreenIo = screen.io() {
-    ending = with Input = Lookahead.new(), ScreenIo = WholePastes {} {
-      ui.run(edit app, screen_options, (edit draft, edit provider) => {
-        with ui.View = edit provider { save_and_show(edit draft, place) }
-      })
-    }
+// A signal is only noticed at a wait, and there's none between keys that arrived together. So this
+// adds one.
+fn has_signal_come() -> Bool { not tasks.yield_now() }
 
-    (ending, Unsent.all())
+// Runs the view until the player quits or a signal comes, which drops any keys that are waiting.
+fn run_view(edit app: App, place: SaveFile?) -> ui.Ending {
+  ui.run(edit app, screen_options, (edit draft, edit provider) => with ui.View = edit provider {
+    if has_signal_come() { ui.quit() } else { save_and_show(edit draft, place) }
+  })
+}
+
+// Connects the view to the terminal, and runs it. Also returns the output that the terminal has yet
+// to be sent.
+//
+// A provider can only use those that come before it, so the layers go from the terminal inward.
+fn play(edit app: App, place: SaveFile?, screen: terminal.Screen) -> (ui.Ending, List<u8>) {
+  // A frozen terminal mustn't hold up the save on leaving, so what it hasn't taken waits in Unsent.
+  with Unsent = UnsentBytes.new(), Stdout = InterruptibleOutput {} {
+    // The screen draws on that Stdout. Any earlier, it would get the one that blocks.
+    with ScreenIo = screen.io() {
+      // A long paste mustn't run the view for each piece, so this wraps that screen's reads.
+      with Pastes = PasteTracker.new(), ScreenIo = WholePastes {} {
+        ending = run_view(edit app, place)
+        (ending, Unsent.all())
+      }
+    }
   }
 }
 

@@ -15,15 +15,15 @@ SlowTerminal is Stdout {
 
 type Write = tidy(List<u8>) | draw(List<u8>, room: u8)
 
-test "nothing blocks, and every byte is sent once and in order, or is still in the backlog" (
+test "only a frame waits, and every byte is sent once and in order, or is kept as unsent" (
   writes: List<Write>,
-) with Stdout = SlowTerminal {}, Unsent = Backlog.new() {
+) with Stdout = SlowTerminal {}, Unsent = UnsentBytes.new() {
   var written = List<u8>()
   for write in writes {
     match write {
       :tidy(data) => {
         written.extend(data)
-        with Stdout = NeverBlocking {} {
+        with Stdout = InterruptibleOutput {} {
           Stdout.write(data)
           expect Stdout.flush() is :done
         }
@@ -32,7 +32,7 @@ test "nothing blocks, and every byte is sent once and in order, or is still in t
         written.extend(data)
         Stdout.room = room
         fits = written.size - Stdout.shown.size <= room
-        with Stdout = NeverBlocking {} { expect Stdout.write_unbuffered(data, 2000) is :done }
+        with Stdout = InterruptibleOutput {} { expect Stdout.write_unbuffered(data, 2000) is :done }
         if fits { expect Stdout.shown == written }
       }
     }

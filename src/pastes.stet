@@ -6,19 +6,26 @@ import screen_io { ScreenIo }
 import extra/tui
 
 // Reads the same bytes as term_ui, to know where the pastes are.
-pub type Lookahead { parser: tui.InputParser }
+pub type PasteTracker { parser: tui.InputParser }
 
-pub fn Lookahead.new() -> Lookahead { Lookahead { parser: tui.InputParser.new(Size.largest()) } }
+pub fn PasteTracker.new() -> PasteTracker {
+  PasteTracker { parser: tui.InputParser.new(Size.largest()) }
+}
 
-// Returns whether these bytes only lead further into a paste, so that there's nothing to act on.
-fn Lookahead.is_mid_paste(edit self, bytes: [u8]) -> Bool {
+pub type Progress =
+  | mid_paste  // The bytes only led further into a paste, so there's nothing to act on.
+  | ready      // term_ui should have them now.
+
+// Give this each byte of the input once, and in order.
+fn PasteTracker.consume(edit self, bytes: [u8]) -> Progress {
   @parser.push(bytes)
   var has_event = false
   while @parser.next_without_alt() is not none { has_event = true }
-  not has_event and @parser.bytes_to_end_paste() is not none
+  if not has_event and @parser.bytes_to_end_paste() is not none { :mid_paste } else { :ready }
 }
 
-pub shared port Input = Lookahead { is_mid_paste }
+// Keeps the tracker from one read to the next.
+pub shared port Pastes = PasteTracker { consume }
 
 pub data WholePastes {}
 
@@ -33,7 +40,7 @@ pub WholePastes is ScreenIo {
       match answer {
         :bytes(piece) => {
           gathered.extend(piece)
-          if not Input.is_mid_paste(piece) { return :bytes(gathered) }
+          if Pastes.consume(piece) is :ready { return :bytes(gathered) }
         }
         // A resize ends the wait too, and the paste then goes on, so none of it may be dropped.
         :closed | :canceled | :timed_out | :malformed => return if gathered.is_empty() {
