@@ -79,7 +79,7 @@ pub spec fn takes_last_longest_run(places: [Size], word: [Letter], cargo: [Lette
   }
 }
 
-// NOTES.md's rule for which letters a thread takes.
+// README.md's rule for which letters a thread takes.
 pub spec fn is_thread(places: [Size], item: Item, cargo: [Letter]) -> Bool {
   if item.is_fragile {
     takes_last_longest_run(places, item.word, cargo)

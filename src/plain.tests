@@ -24,7 +24,7 @@ fn can_strike_down(cargo: [Letter], word: [Letter]) -> Bool {
     or can_strike_down(cargo[1..], word)
 }
 
-// NOTES.md's rule for which letters a thread takes.
+// README.md's rule for which letters a thread takes.
 pub fn thread(cargo: [Letter], item: Item) -> List<Size> {
   if item.is_fragile { return last_longest_run(cargo, item.word) }
   var places = List<Size>(), from: Size = 0
